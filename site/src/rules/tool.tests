@@ -1,0 +1,23 @@
+import ./presets { Preset }
+
+test "a rod needs a joint to start from and an empty cell beside it" {
+  var built = Tool()
+  expect built.add_rod(Cell {}, Cell { x: 1 })
+  expect not built.add_rod(Cell {}, Cell { x: 1 })
+  expect not built.add_rod(Cell {}, Cell { x: 1, y: 1 })
+  expect not built.add_rod(Cell { y: 2 }, Cell { y: 3 })
+  expect built.room_for_rod(Cell { x: 1 }, :left) is none
+  expect built.room_for_rod(Cell { x: 1 }, :up) == Cell { x: 1, y: 1 }
+  expect built.rod_count() == 1
+}
+
+test "removing a joint takes its branch, and leaves the other bolts" {
+  rest = Preset.handle.build().without(Cell { y: 1 })
+  expect rest.joints.map(joint => joint.cell.x) == [0, -1, -2, 1, 2]
+  expect rest.joints.map(joint => joint.bolt.grams) == [5, 5, 100, 5, 100]
+}
+
+test "the first joint can't be removed" {
+  built = Preset.wing_nut.build()
+  expect built.without(Cell {}) == built
+}
