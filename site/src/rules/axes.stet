@@ -1,0 +1,89 @@
+// Finds a tool's three natural axes, which are the eigenvectors of its inertia tensor.
+import extra/space
+import ./geometry { Vector, vector }
+import ./inertia { Inertia }
+import ./ranking { Rank, Resistances }
+import ./tensor { Tie }
+
+type Matrix = space.Mat3<F64>
+
+// Each sweep roughly doubles the number of correct digits, so this is more than a float can use.
+const sweeps = 10
+
+// Three unit vectors in the tool's own frame, which make a right-handed set.
+pub data Axes { least: Vector, middle: Vector, most: Vector, resistances: Resistances }
+
+pub fn Axes.of(spread: Inertia) -> Axes {
+  matrix = as_matrix(spread)
+  found = eigenvectors(matrix).sorted_by(axis => resistance(matrix, axis))
+  values = found.map(axis => resistance(matrix, axis))
+  Axes {
+    least: found[0],
+    middle: found[1],
+    most: found[0].cross(found[1]),
+    resistances: with_tie(values[0], values[1], values[2], spread.tensor.tie()),
+  }
+}
+
+pub fn Axes.direction(self, rank: Rank) -> Vector {
+  match rank {
+    :least => @least
+    :middle => @middle
+    :most => @most
+  }
+}
+
+fn as_matrix(spread: Inertia) -> Matrix {
+  (whole, scale) = (spread.tensor, 1.0 / F64(spread.grams))
+  space.Mat3 {
+    x: vector(F64(whole.xx), F64(whole.xy), F64(whole.xz)).scale(scale),
+    y: vector(F64(whole.xy), F64(whole.yy), F64(whole.yz)).scale(scale),
+    z: vector(F64(whole.xz), F64(whole.yz), F64(whole.zz)).scale(scale),
+  }
+}
+
+fn resistance(matrix: Matrix, axis: Vector) -> F64 { axis.dot(matrix.apply(axis)) }
+
+// This is Jacobi's method. It turns two axes at a time, until neither pulls on the other.
+fn eigenvectors(matrix: Matrix) -> [Vector; 3] {
+  var found = [vector(1.0, 0.0, 0.0), vector(0.0, 1.0, 0.0), vector(0.0, 0.0, 1.0)]
+  for round in 0..3 * sweeps {
+    (i, j) = (round % 3, (round + 1) % 3)
+    (a, b) = (found[i], found[j])
+    pull = a.dot(matrix.apply(b))
+    if pull == 0.0 { continue }
+    angle = (2.0 * pull / (resistance(matrix, a) - resistance(matrix, b))).atan() / 2.0
+    found[i] = a.scale(angle.cos()) + b.scale(angle.sin())
+    found[j] = b.scale(angle.cos()) - a.scale(angle.sin())
+  }
+
+  found
+}
+
+// Rounding could split a tie or make one up, so the exact test has the last word.
+fn with_tie(least: F64, middle: F64, most: F64, tie: Tie) -> Resistances {
+  require 0.5 <= least <= middle <= most <= 1e9
+  claim (tie == :no_tie) == (result.least < result.middle < result.most)
+  claim (tie == :three_way) == (result.least == result.most)
+
+  match tie {
+    :three_way => Resistances { least: middle, middle, most: middle }
+    :two_way if middle - least < most - middle => Resistances {
+      least,
+      middle: least,
+      most: kept_above(most, least),
+    }
+    :two_way => {
+      top = kept_above(most, least)
+      Resistances { least, middle: top, most: top }
+    }
+    :no_tie => {
+      second = kept_above(middle, least)
+      Resistances { least, middle: second, most: kept_above(most, second) }
+    }
+  }
+}
+
+fn kept_above(value: F64, below: F64) -> F64 {
+  if value > below { value } else { below + 1e-6 }
+}

@@ -1,0 +1,50 @@
+import ./presets { Preset }
+import ./ranking { Role }
+import ./recipe
+import ./samples { Addition, lump }
+
+fn axes_for(spelling: Str) -> Axes {
+  Axes.of(Inertia.of(recipe.build(spelling) else panic("the recipe was refused")))
+}
+
+fn roles(spelling: Str) -> List<Role> {
+  Rank.all.map(rank => axes_for(spelling).resistances.role(rank))
+}
+
+test "the T-handle has the resistances that were worked out by hand" {
+  // Each of its three arms has 10·3² + 5·6² + 10·9² + 100·12² = 15,480 about the first joint.
+  // The stem's 1,350 g·cm moves the center of its 380 g, and its bolts' own resistance is 250.
+  shift = 1350.0 * 1350.0 / 380.0
+  found = axes_for(Preset.handle.spelling)
+  expect found.resistances.least.is_near(15480.0 - shift + 250.0 + 64.0, 1e-6)
+  expect found.resistances.middle.is_near(30960.0 + 250.0 + 122.0, 1e-6)
+  expect found.resistances.most.is_near(46440.0 - shift + 250.0 + 180.0, 1e-6)
+  expect found.middle == vector(0.0, 1.0, 0.0)
+}
+
+expect roles(Preset.crank.spelling) == [:stable, :unstable, :stable]
+expect roles(Preset.wheel.spelling) == [:tied, :tied, :stable]
+expect roles(Preset.satellite.spelling) == [:stable, :tied, :tied]
+expect roles(Preset.jack.spelling) == [:tied, :tied, :tied]
+expect roles("") == [:tied, :tied, :tied]
+
+// A tripod's tie lies across the grid, where floats alone would miss it.
+expect roles("r3lu3df3") == [:tied, :tied, :stable]
+
+test "the heaviest and widest tools don't overflow" {
+  corner = "r3u3f3".repeat(5) + "l3".repeat(5) + "rrrrr" + "bdl".repeat(5)
+  opposite = "l3d3b3".repeat(5) + "u3".repeat(5)
+  expect roles("3{corner}{opposite}") == [:stable, :unstable, :stable]
+}
+
+test "a spin about a natural axis has its momentum along that axis" (additions: List<Addition>) {
+  spread = Inertia.of(lump(additions))
+  found = Axes.of(spread)
+  expect found.least.dot(found.middle).abs() < 1e-12
+  for rank in Rank.all {
+    axis = found.direction(rank)
+    error = as_matrix(spread).apply(axis) - axis.scale(found.resistances.about(rank))
+    expect axis.length().is_near(1.0, 1e-12)
+    expect error.length() < 1e-12 * found.resistances.most
+  }
+}
