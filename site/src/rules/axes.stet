@@ -33,6 +33,25 @@ pub fn Axes.direction(self, rank: Rank) -> Vector {
   }
 }
 
+// The angular velocity that goes with an angular momentum, both in the tool's own frame.
+pub fn Axes.spin_for(self, momentum: Vector) -> Vector {
+  @stretch(momentum, rank => 1.0 / @resistances.about(rank))
+}
+
+pub fn Axes.momentum_for(self, spin: Vector) -> Vector {
+  @stretch(spin, rank => @resistances.about(rank))
+}
+
+fn Axes.stretch(self, original: Vector, factor: fn(Rank) -> F64) -> Vector {
+  var total = geometry.zero
+  for rank in Rank.all {
+    axis = @direction(rank)
+    total += axis.scale(axis.dot(original) * factor(rank))
+  }
+
+  total
+}
+
 fn as_matrix(spread: Inertia) -> Matrix {
   (whole, scale) = (spread.tensor, 1.0 / F64(spread.grams))
   space.Mat3 {

@@ -1,0 +1,74 @@
+// A tool that's floating freely.
+//
+// The angular momentum is kept in the cabin's frame, where nothing changes it. The spin is never
+// stored, but is worked out from the momentum, so rounding can't leak any momentum away.
+import ./axes { Axes }
+import ./flips { Flips }
+import ./geometry { Turn, Vector, turn_by }
+import ./ranking { Rank }
+
+pub const step_seconds = 1.0 / 480.0
+
+// `attitude` turns the tool's frame into the cabin's. `momentum` is in g·cm²/s.
+pub type Flight {
+  pub readonly axes: Axes,
+  pub readonly attitude: Turn,
+  pub readonly momentum: Vector,
+  pub readonly flips: Flips = Flips {},
+  pub readonly seconds: F64 = 0.0,
+}
+  // A tool with a tie has no unstable axis to reverse.
+  claim @axes.resistances.has_unstable_axis() or @flips.count == 0
+
+pub fn Flight.new(axes: Axes, attitude: Turn, momentum: Vector) -> Flight {
+  claim result.flips.count == 0 and identical(result.momentum, momentum)
+
+  var flight = Flight { axes, attitude, momentum }
+  flight.watch_for_flip()
+  flight
+}
+
+// Lets a moment pass, with nothing touching the tool.
+pub fn Flight.step(edit self) {
+  claim identical(@momentum, old @momentum) and identical(@axes, old @axes)
+  claim if @axes.resistances.has_unstable_axis() { @flips == (old @flips).after(@alignment()) }
+
+  @tumble()
+  @seconds += step_seconds
+  @watch_for_flip()
+}
+
+fn Flight.watch_for_flip(edit self) {
+  if @axes.resistances.has_unstable_axis() { @flips = @flips.after(@alignment()) }
+}
+
+// The motion is split into three turns that can each be made exactly. One is the turn of a ball
+// with the middle resistance, and the others make up the difference about the outer axes. Taking
+// those in a symmetric order keeps the energy from drifting, so the flips stay evenly spaced.
+fn Flight.tumble(edit self) {
+  @turn_extra(:most, step_seconds / 2.0)
+  @turn_extra(:least, step_seconds)
+  @turn_extra(:most, step_seconds / 2.0)
+  as_ball = turn_by(@momentum.scale(step_seconds / @axes.resistances.middle))
+  @attitude = as_ball.times(@attitude).normalize() else panic("turns have unit length")
+}
+
+fn Flight.turn_extra(edit self, rank: Rank, seconds: F64) {
+  extra_ease = 1.0 / @axes.resistances.about(rank) - 1.0 / @axes.resistances.middle
+  angle = @momentum_about(rank) * extra_ease * seconds
+  @attitude = @attitude.times(turn_by(@axes.direction(rank).scale(angle)))
+}
+
+// The angular momentum, in the tool's own frame.
+pub fn Flight.own_momentum(self) -> Vector { @attitude.inverse().rotate(@momentum) }
+
+pub fn Flight.momentum_about(self, rank: Rank) -> F64 { @own_momentum().dot(@axes.direction(rank)) }
+
+// The angular velocity in radians a second, in the tool's own frame.
+pub fn Flight.own_spin(self) -> Vector { @axes.spin_for(@own_momentum()) }
+
+// The energy of the spin, in g·cm²/s².
+pub fn Flight.energy(self) -> F64 { @own_spin().dot(@own_momentum()) / 2.0 }
+
+// The cosine of the angle between the middle axis and the momentum. It's 0 for a tool at rest.
+pub fn Flight.alignment(self) -> F64 { @own_momentum().normalize_or_zero().dot(@axes.middle) }

@@ -1,0 +1,95 @@
+import math { pi, tau }
+import ./geometry { no_turn, vector }
+import ./inertia { Inertia }
+import ./presets { Preset }
+import ./samples { Addition, lump }
+import ./throws { Throw }
+import ./tool { Tool }
+
+fn thrown(built: Tool, throw: Throw) -> Flight { throws.aimed(Axes.of(Inertia.of(built)), throw) }
+
+fn fly(edit flight: Flight, seconds: Int) {
+  for _ in 0..seconds * 480 { flight.step() }
+}
+
+// Measures the momentum as a camera would, from how far each rod and bolt moves in one step. It
+// uses neither the tensor, the axes nor the momentum that the flight keeps.
+fn filmed_momentum(built: Tool, before: Turn, after: Turn) -> Vector {
+  spread = Inertia.of(built)
+  spin = before.inverse().times(after).to_rotation_vector().scale(1.0 / step_seconds)
+  var total = geometry.zero
+  for joint in built.joints {
+    end = spread.place(joint.cell)
+    total += end.cross(spin.cross(end)).scale(F64(joint.bolt.grams))
+    total += spin.scale(F64(joint.bolt.resistance))
+    start = spread.place(joint.from else continue)
+    (middle, along) = (start.mix(end, 0.5), (end - start).normalize_or_zero())
+    total += middle.cross(spin.cross(middle)).scale(10.0)
+    total += spin.scale(30.0) - along.scale(29.0 * along.dot(spin))
+  }
+
+  before.slerp(after, 0.5).rotate(total)
+}
+
+test "the parts of any tool keep the momentum and energy of the throw" (
+  additions: List<Addition>,
+  throw: Throw,
+) {
+  set_time_limit(120s)
+  built = lump(additions)
+  start = thrown(built, throw)
+  var flight = copy start
+  for _ in 0..3 {
+    fly(edit flight, 1)
+    before = flight.attitude
+    flight.step()
+    error = filmed_momentum(built, before, flight.attitude) - start.momentum
+    expect error.length() < 0.001 * start.momentum.length()
+    expect flight.energy().is_near(start.energy(), 0.001 * start.energy())
+  }
+}
+
+// The exact time between reversals, from Landau and Lifshitz's Mechanics, section 37.
+fn textbook_interval(flight: Flight) -> F64 {
+  resistances = flight.axes.resistances
+  (i1, i2, i3) = (resistances.least, resistances.middle, resistances.most)
+  (e2, m2) = (2.0 * flight.energy(), flight.momentum.length_squared())
+  k2 = (i2 - i1) * (e2 * i3 - m2) / ((i3 - i2) * (m2 - e2 * i1))
+  var means = (1.0, (1.0 - k2).sqrt())
+  for _ in 0..20 {
+    means = ((means.0 + means.1) / 2.0, (means.0 * means.1).sqrt())
+  }
+
+  pi / means.0 * (i1 * i2 * i3 / ((i3 - i2) * (m2 - e2 * i1))).sqrt()
+}
+
+test "fifty flips come one at a time, when the textbook says" {
+  preset = each(Preset.handle, Preset.wing_nut, Preset.phone, Preset.crank)
+  var flight = thrown(preset.build(), each(Throw {}, Throw { rpm: 150, miss: 1 }))
+  interval = textbook_interval(flight)
+  for flips in 1..=50 {
+    while flight.seconds < F64(flips) * interval { flight.step() }
+    expect flight.flips.count == flips
+    expect flight.alignment() * (if flips % 2 == 0 { 1.0 } else { -1.0 }) > 0.99
+  }
+}
+
+test "a spin about a stable axis never flips, even if it's badly aimed" {
+  var flight = thrown(Preset.phone.build(), Throw { rank: each(Rank.least, Rank.most), miss: 30 })
+  fly(edit flight, 30)
+  expect flight.flips.count == 0
+}
+
+test "a tool at rest stays as it is" {
+  var flight = throws.at_rest(Axes.of(Inertia.of(Preset.crank.build())), no_turn)
+  fly(edit flight, 1)
+  expect flight.attitude == no_turn and flight.energy() == 0.0
+}
+
+test "a flick gives the spin that was asked for, up to the top speed" {
+  axes = Axes.of(Inertia.of(Preset.crank.build()))
+  attitude = turn_by(vector(0.3, 1.0, -0.5))
+  (asked, given) = each((4.0, 4.0), (900.0, 2.5 * tau))
+  flight = throws.flicked(axes, attitude, vector(0.0, asked, 0.0))
+  expect (attitude.rotate(flight.own_spin()) - vector(0.0, given, 0.0)).length() < 1e-9
+}
