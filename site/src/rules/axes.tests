@@ -12,13 +12,14 @@ fn roles(spelling: Str) -> List<Role> {
 }
 
 test "the T-handle has the resistances that were worked out by hand" {
-  // Each of its three arms has 10·3² + 5·6² + 10·9² + 100·12² = 15,480 about the first joint.
-  // The stem's 1,350 g·cm moves the center of its 380 g, and its bolts' own resistance is 250.
-  shift = 1350.0 * 1350.0 / 380.0
+  // Each arm has 10·3² + 5·6² + 10·9² + 100·12² = 15,480 about the first joint.
+  // The stem has 36,450, and its 2,160 g·cm moves the center of the whole 395 g. The last two terms
+  // are the bolts' and the rods' own resistances.
+  shift = 2160.0 * 2160.0 / 395.0
   found = axes_for(Preset.handle.spelling)
-  expect found.resistances.least.is_near(15480.0 - shift + 250.0 + 64.0, 1e-6)
-  expect found.resistances.middle.is_near(30960.0 + 250.0 + 122.0, 1e-6)
-  expect found.resistances.most.is_near(46440.0 - shift + 250.0 + 180.0, 1e-6)
+  expect found.resistances.least.is_near(36450.0 - shift + 251.0 + 94.0, 1e-6)
+  expect found.resistances.middle.is_near(30960.0 + 251.0 + 123.0, 1e-6)
+  expect found.resistances.most.is_near(67410.0 - shift + 251.0 + 210.0, 1e-6)
   expect found.middle == vector(0.0, 1.0, 0.0)
 }
 

@@ -3,7 +3,7 @@ import ./recipe
 import ./tool { Tool }
 
 pub table Preset | label: Str  | spelling: Str {
-  handle         | "T-handle"  | "ll2rrrr2lluu2"
+  handle         | "T-handle"  | "ll2rrrr2lluuu2"
   wing_nut       | "Wing nut"  | "3lul1rdrrur1ldld"
   phone          | "Phone"     | "uul1rr1lddddl1rr1"
   crank          | "Crank"     | "1ld2urruf3"
