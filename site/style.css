@@ -15,6 +15,7 @@ body { margin: 0; background: var(--night) }
 
 main {
   display: grid;
+  grid-template: "stage panel" minmax(0, 1fr) / minmax(0, 1fr) 23rem;
   height: 100dvh;
   min-height: 34rem;
   background: var(--panel);
@@ -35,3 +36,44 @@ h1, h2, p { margin: 0 }
 
 .counter { top: 1rem; right: 1.5rem; display: grid; justify-items: end; color: var(--dim) }
 .counter strong { font-size: 3.75rem; line-height: 1; color: var(--chalk) }
+
+.playback { bottom: 1rem; right: 1.5rem }
+
+/* The panel of controls. */
+.panel {
+  grid-area: panel;
+  display: flex;
+  flex-direction: column;
+  gap: 1.25rem;
+  padding: 1.25rem;
+  overflow-y: auto;
+  border-left: 1px solid var(--edge);
+}
+
+.panel .stack { --gap: 0.7rem }
+h2 { display: flex; justify-content: space-between; align-items: baseline; gap: 1rem; font-size: 0.95rem }
+h2 small { font-size: 0.78rem; font-weight: 400; letter-spacing: 0; color: var(--dim) }
+.pair { display: grid; grid-template-columns: 1fr 1fr; gap: 1rem }
+.pair label { color: var(--dim); font-weight: 400 }
+.pair b { color: var(--chalk) }
+.pair input { width: 100%; min-width: 0 }
+
+.toolbox { display: flex; flex-wrap: wrap; gap: 0.4rem }
+.toolbox button { flex: 1 0 22% }
+.toolbox [aria-pressed="true"] { background: var(--chalk); color: var(--night) }
+
+.axes { display: grid; gap: 0.8rem; margin: 0; padding: 0; list-style: none }
+
+.axes li {
+  display: grid;
+  grid-template: "letter role figure spin" auto "letter bar bar spin" auto / auto 1fr auto auto;
+  gap: 0.2rem 0.7rem;
+  align-items: center;
+  margin: 0;
+}
+
+.axes button { grid-area: spin }
+.letter { grid-area: letter; display: grid; place-items: center; width: 1.75rem; height: 1.75rem; border-radius: 50%; background: currentColor }
+.letter span { color: var(--night); font-weight: 700 }
+.figure { color: var(--chalk) }
+.bar { grid-area: bar; height: 5px; border-radius: 3px; background: currentColor }

@@ -1,4 +1,6 @@
-import ./orbit
+import ./views/axis_list { AxisList }
+import ./views/controls { Playback, ThrowSettings, Toolbox }
+import ./views/readouts { Counter }
 import ./views/stage { Stage }
 
 view Page() {
@@ -9,7 +11,13 @@ view Page() {
         <h1>"Tumbling Tools in Orbit"</h1>
         <p>"Nothing touches it, and still it turns around."</p>
       </hgroup>
-      <p class="counter"><strong>"{orbit.motion.flips.count}"</strong>"flips"</p>
+      <Counter/>
+      <Playback/>
     </section>
+    <aside class="panel">
+      <Toolbox/>
+      <AxisList/>
+      <ThrowSettings/>
+    </aside>
   </main>
 }

@@ -1,11 +1,64 @@
-import test_tabs { css, open_tab, wait }
+import test_tabs { css, wait }
+import ./visitor { arrive, flip_count, interval, shown }
 
 with test_tabs
 
 test "the page opens on a handle that flips by itself" {
-  tab = open_tab("/")
-  tab.set_frame_rate(5)
-  expect tab.texts(css(".counter strong")) == ["0"]
+  tab = arrive()
+  for flips in 0..4 {
+    expect flip_count(tab) == "{flips}"
+    wait(interval)
+  }
+}
+
+test "the middle resistance is the one that's marked unstable" {
+  tab = arrive()
+  expect shown(tab, ".role") == "Stable | Unstable | Stable"
+  expect shown(tab, ".figure") == "24,983 g·cm² | 31,334 g·cm² | 56,059 g·cm²"
+  bars = tab.bounding_boxes(css(".axes .bar"))
+  expect (bars[0].width / bars[2].width).is_near(0.446, 0.005)
+  expect (bars[1].width / bars[2].width).is_near(0.559, 0.005)
+}
+
+test "ties are shown as ties, and never flip" {
+  (name, roles, verdict) = each(
+    ("Wheel", "Tied | Tied | Stable", "A and B tie"),
+    ("Satellite", "Stable | Tied | Tied", "B and C tie"),
+    ("Jack", "Tied | Tied | Tied", "All three tie"),
+  )
+  tab = arrive()
+  tab.click(name)
+  wait(6s)
+  expect shown(tab, ".role") == roles and shown(tab, ".verdict").starts_with(verdict)
+  expect shown(tab, ".toolbox [aria-pressed=true]") == name
+  expect flip_count(tab) == "0"
+}
+
+test "a new throw starts the count again, and a stable axis adds nothing to it" {
+  tab = arrive()
   wait(4s)
-  expect tab.texts(css(".counter strong")) == ["1"]
+  tab.click(each("Spin about A", "Spin about C"))
+  wait(8s)
+  expect flip_count(tab) == "0"
+}
+
+test "twice the speed gives twice the flips" {
+  tab = arrive()
+  tab.type("Speed", "140")
+  wait(interval * 2)
+  expect flip_count(tab) == "4"
+}
+
+test "time can be stopped, hurried and slowed" {
+  tab = arrive()
+  tab.click("Pause")
+  wait(5s)
+  expect flip_count(tab) == "0"
+  tab.click("4×")
+  tab.click("Play")
+  wait(interval)
+  expect flip_count(tab) == "4"
+  tab.click("¼×")
+  wait(interval * 4)
+  expect flip_count(tab) == "5"
 }

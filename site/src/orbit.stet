@@ -1,20 +1,56 @@
 // The state of the tool that's floating in the cabin.
+import ./rules/flight { Flight, step_seconds }
 import ./rules/model { Model }
 import ./rules/presets { Preset }
 import ./rules/throws { Throw }
+import ./rules/tool { Tool }
+
+pub table Pace | label: Str | factor: F64 {
+  slow         | "¼×"       | 0.25
+  normal       | "1×"       | 1.0
+  fast         | "4×"       | 4.0
+}
 
 pub var shown = Model.of(Preset.handle.build())
-pub var motion = throws.aimed(@shown.axes, Throw {})
+pub var aim = Throw {}
+pub var motion = throws.aimed(@shown.axes, @aim)
+pub var pace = Pace.normal
+pub var is_paused = false
 
+pub fn load(built: Tool) {
+  @shown = Model.of(built)
+  throw(Throw { ..@aim, rank: :middle })
+}
+
+pub fn throw(new_aim: Throw) {
+  @aim = new_aim
+  launch(throws.aimed(@shown.axes, new_aim))
+}
+
+fn launch(new_motion: Flight) {
+  @motion = new_motion
+  @is_paused = false
+}
+
+pub fn set_pace(new_pace: Pace) { @pace = new_pace }
+
+pub fn toggle_pause() { @is_paused = not @is_paused }
+
+// Every step is the same length, so the motion doesn't depend on the screen's frame rate.
 task pass_time {
+  run while not @is_paused
+
   var last_frame = await Window.next_frame()
-  var clock = 0.0
+  var owed_seconds = 0.0
   loop {
     now = await Window.next_frame()
 
     // A hidden tab gets no frames, so a long gap counts as a short one.
-    clock += min(now - last_frame, 250.0) / 1000.0
+    owed_seconds += min(now - last_frame, 250.0) / 1000.0 * @pace.factor
     last_frame = now
-    while @motion.seconds < clock { @motion.step() }
+    while owed_seconds >= step_seconds {
+      @motion.step()
+      owed_seconds -= step_seconds
+    }
   }
 }

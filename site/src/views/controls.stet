@@ -1,0 +1,66 @@
+// The controls for choosing a tool, throwing it, and slowing or stopping time.
+import icons { Icon }
+import ../orbit { Pace }
+import ../rules/presets { Preset }
+import ../rules/throws { Throw, max_rpm }
+
+pub view Toolbox() {
+  <div class="toolbox" role="group" aria-label="Ready-made tools">
+    for preset in Preset.all {
+      <button
+        class="small"
+        aria-pressed={orbit.shown.tool == preset.build()}
+        on.click={orbit.load(preset.build())}
+      >
+        {preset.label}
+      </button>
+    }
+  </div>
+}
+
+pub view ThrowSettings() {
+  <div class="pair">
+    <label>
+      <span>"Speed " <b>"{orbit.aim.rpm} rpm"</b></span>
+      <input
+        type="range"
+        aria-label="Speed"
+        min="10"
+        max={max_rpm}
+        step="5"
+        value={orbit.aim.rpm}
+        on.input={orbit.throw(Throw { ..orbit.aim, rpm: value })}
+      />
+    </label>
+    <label>
+      <span>"Aim off by " <b>"{orbit.aim.miss}°"</b></span>
+      <input
+        type="range"
+        aria-label="Aim off by"
+        min="1"
+        max="30"
+        value={orbit.aim.miss}
+        on.input={orbit.throw(Throw { ..orbit.aim, miss: value })}
+      />
+    </label>
+  </div>
+}
+
+pub view Playback() {
+  <div class="playback row">
+    <button
+      class="icon"
+      aria-label={if orbit.is_paused { "Play" } else { "Pause" }}
+      on.click={orbit.toggle_pause()}
+    >
+      <Icon name={if orbit.is_paused { icons.play } else { icons.pause }}/>
+    </button>
+    <div class="segmented" role="group" aria-label="Pace">
+      for pace in Pace.all {
+        <button aria-pressed={orbit.pace == pace} on.click={orbit.set_pace(pace)}>
+          {pace.label}
+        </button>
+      }
+    </div>
+  </div>
+}
