@@ -15,7 +15,7 @@ body { margin: 0; background: var(--night) }
 
 main {
   display: grid;
-  grid-template: "stage panel" minmax(0, 1fr) / minmax(0, 1fr) 23rem;
+  grid-template: "stage panel" minmax(0, 1fr) "instruments panel" clamp(10rem, 27dvh, 16rem) / minmax(0, 1fr) 23rem;
   height: 100dvh;
   min-height: 34rem;
   background: var(--panel);
@@ -77,3 +77,11 @@ h2 small { font-size: 0.78rem; font-weight: 400; letter-spacing: 0; color: var(-
 .letter span { color: var(--night); font-weight: 700 }
 .figure { color: var(--chalk) }
 .bar { grid-area: bar; height: 5px; border-radius: 3px; background: currentColor }
+
+/* The pictures below the cabin. */
+.instruments { grid-area: instruments; display: grid; grid-template-columns: 19rem minmax(0, 1fr); border-top: 1px solid var(--edge) }
+.instrument { display: grid; grid-template: auto minmax(0, 1fr) / minmax(0, 1fr); gap: 0.5rem; min-height: 0; padding: 0.8rem 1.25rem 0.5rem }
+.instrument + .instrument { border-left: 1px solid var(--edge) }
+.instrument canvas { width: 100%; height: 100% }
+.instrument p { place-self: center }
+.trace-key::before { content: "━ "; color: #ffe680 }

@@ -1,5 +1,6 @@
 import ./views/axis_list { AxisList }
 import ./views/controls { Playback, ThrowSettings, Toolbox }
+import ./views/instruments { FlipChart, StillBall }
 import ./views/readouts { Counter }
 import ./views/stage { Stage }
 
@@ -14,6 +15,7 @@ view Page() {
       <Counter/>
       <Playback/>
     </section>
+    <div class="instruments"><StillBall/><FlipChart/></div>
     <aside class="panel">
       <Toolbox/>
       <AxisList/>

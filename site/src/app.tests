@@ -9,6 +9,8 @@ test "the page opens on a handle that flips by itself" {
     expect flip_count(tab) == "{flips}"
     wait(interval)
   }
+
+  expect shown(tab, ".counter small") == "3.45 s apart"
 }
 
 test "the middle resistance is the one that's marked unstable" {

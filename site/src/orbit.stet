@@ -1,5 +1,6 @@
 // The state of the tool that's floating in the cabin.
 import ./rules/flight { Flight, step_seconds }
+import ./rules/logbook { Logbook }
 import ./rules/model { Model }
 import ./rules/presets { Preset }
 import ./rules/throws { Throw }
@@ -14,6 +15,7 @@ pub table Pace | label: Str | factor: F64 {
 pub var shown = Model.of(Preset.handle.build())
 pub var aim = Throw {}
 pub var motion = throws.aimed(@shown.axes, @aim)
+pub var book = Logbook()
 pub var pace = Pace.normal
 pub var is_paused = false
 
@@ -29,6 +31,7 @@ pub fn throw(new_aim: Throw) {
 
 fn launch(new_motion: Flight) {
   @motion = new_motion
+  @book = Logbook()
   @is_paused = false
 }
 
@@ -50,6 +53,7 @@ task pass_time {
     last_frame = now
     while owed_seconds >= step_seconds {
       @motion.step()
+      @book.note(@motion)
       owed_seconds -= step_seconds
     }
   }

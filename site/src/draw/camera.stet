@@ -38,3 +38,5 @@ pub fn Camera.on_ball(self, direction: Vector) -> Spot { @spot(direction.scale(@
 pub fn Spot.is_near_side(self) -> Bool { @depth > 1.0 / eye_distance }
 
 pub fn Spot.distance_to(self, other: Spot) -> F64 { (@x - other.x).hypot(@y - other.y) }
+
+pub fn Spot.shifted(self, x: F64, y: F64) -> Spot { Spot { ..self, x: @x + x, y: @y + y } }

@@ -9,5 +9,6 @@ pub view Counter() {
     <span>
       if @count == 1 { "flip" } else { "flips" }
     </span>
+    if orbit.book.interval() is some(seconds) { <small>"{seconds.to_fixed(2)} s apart"</small> }
   </p>
 }

@@ -2,9 +2,10 @@
 import browser
 import ../draw/cabin
 import ../draw/camera { Frame }
-import ../draw/ink
+import ../draw/ink { Pen }
 import ../draw/scene
 import ../orbit
+import ./painting { keep_painted }
 
 pub view Stage() {
   <canvas class="cabin" aria-hidden="true" on.mount={await paint_cabin(element)}></canvas>
@@ -12,7 +13,7 @@ pub view Stage() {
     class="scene"
     role="img"
     aria-label="The tool, floating in a cabin"
-    on.mount={await paint_scene(element)}
+    on.mount={await keep_painted(element, paint_scene)}
   ></canvas>
 }
 
@@ -27,11 +28,6 @@ fn paint_cabin(canvas: HTMLCanvasElement) {
   }
 }
 
-fn paint_scene(canvas: HTMLCanvasElement) {
-  loop {
-    frame = ink.frame_of(canvas)
-    pen = ink.fresh_pen(canvas, frame) else return
-    scene.draw(pen, frame, orbit.shown, orbit.motion)
-    _ = await Window.next_frame()
-  }
+fn paint_scene(pen: Pen, frame: Frame) {
+  scene.draw(pen, frame, orbit.shown, orbit.motion, orbit.book.samples)
 }

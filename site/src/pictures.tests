@@ -1,0 +1,55 @@
+// These tests read the canvases back.
+import test_tabs { BrowserTab, css, wait }
+import ./visitor { arrive, interval }
+
+with test_tabs
+
+const pink = (255, 107, 129)
+const chalk = (238, 243, 251)
+const night = (7, 11, 20)
+
+// The color of the chart at a time and an alignment.
+fn charted(tab: BrowserTab, seconds: F64, alignment: F64) -> (Int, Int, Int) {
+  box = tab.bounding_box(css(".chart"))
+  x = 64.0 + (box.width - 80.0) * seconds / 30.0
+  color = tab.color_at(css(".chart"), x, 4.0 + (box.height - 26.0) * (1.0 - alignment) / 2.0)
+  (color.r, color.g, color.b)
+}
+
+// The color at a point that's measured from a ball's center, in radii, with y going up.
+fn on_ball(tab: BrowserTab, canvas: Str, x: F64, y: F64) -> (Int, Int, Int) {
+  box = tab.bounding_box(css(canvas))
+  radius = min(box.width, box.height) * (if canvas == ".scene" { 0.37 } else { 0.44 })
+  color = tab.color_at(css(canvas), box.width / 2.0 + x * radius, box.height / 2.0 - y * radius)
+  (color.r, color.g, color.b)
+}
+
+test "the chart has the handle reversed at 3.45 seconds, and forward again at 6.9" {
+  tab = arrive()
+  wait(9s)
+  expect charted(tab, 3.45, -1.0) == pink and charted(tab, 3.45, 1.0) != pink
+  expect charted(tab, 6.9, 1.0) == pink and charted(tab, 6.9, -1.0) != pink
+}
+
+// The line of the throw meets the ball at (0.968, 0.206), and is at (1.121, 0.238) on the arrow.
+test "the unstable axis swaps its solid end for its hollow one, while the arrow stays put" {
+  tab = arrive()
+  for end in [pink, night, pink] {
+    wait(200ms)
+    around = [0.94, 0.955, 0.985, 1.0].flat_map(x => [0.18, 0.23].map(y => (x, y)))
+    expect around.count(((x, y)) => on_ball(tab, ".scene", x, y) == end) >= 2
+    expect on_ball(tab, ".scene", 1.121, 0.238) == chalk
+    wait(interval - 200ms)
+  }
+}
+
+// The near end of B is at (-0.522, -0.417), and the spin's glow reaches just beyond its letter.
+test "on the still ball, the spin leaves the near end of B and comes back" {
+  tab = arrive()
+  for is_there in [true, false, true] {
+    wait(200ms)
+    (red, _, blue) = on_ball(tab, ".still", -0.66, -0.417)
+    expect (red > blue + 40) == is_there
+    wait(interval - 200ms)
+  }
+}
