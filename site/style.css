@@ -37,6 +37,10 @@ h1, h2, p { margin: 0 }
 .counter { top: 1rem; right: 1.5rem; display: grid; justify-items: end; color: var(--dim) }
 .counter strong { font-size: 3.75rem; line-height: 1; color: var(--chalk) }
 
+.scene { cursor: grab; touch-action: none }
+.scene:active { cursor: grabbing }
+.caption { bottom: 1rem; left: 1.5rem; right: 13rem; display: grid; color: var(--dim) }
+.caption strong { font-size: 1.15rem; color: var(--chalk) }
 .playback { bottom: 1rem; right: 1.5rem }
 
 /* The panel of controls. */
@@ -77,6 +81,11 @@ h2 small { font-size: 0.78rem; font-weight: 400; letter-spacing: 0; color: var(-
 .letter span { color: var(--night); font-weight: 700 }
 .figure { color: var(--chalk) }
 .bar { grid-area: bar; height: 5px; border-radius: 3px; background: currentColor }
+
+.gauges { display: grid; grid-template-columns: 1.6fr 1.2fr 0.8fr; margin: 0; padding-top: 1rem; border-top: 1px solid var(--edge) }
+.gauges div { display: block }
+.gauges :is(dt, small) { font-size: 0.8rem; font-weight: 400; color: var(--dim) }
+.gauges dd { margin: 0; font-size: 1.35rem; font-weight: 600; white-space: nowrap }
 
 /* The pictures below the cabin. */
 .instruments { grid-area: instruments; display: grid; grid-template-columns: 19rem minmax(0, 1fr); border-top: 1px solid var(--edge) }

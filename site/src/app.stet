@@ -1,7 +1,7 @@
 import ./views/axis_list { AxisList }
 import ./views/controls { Playback, ThrowSettings, Toolbox }
 import ./views/instruments { FlipChart, StillBall }
-import ./views/readouts { Counter }
+import ./views/readouts { Caption, Counter, Gauges }
 import ./views/stage { Stage }
 
 view Page() {
@@ -13,6 +13,7 @@ view Page() {
         <p>"Nothing touches it, and still it turns around."</p>
       </hgroup>
       <Counter/>
+      <Caption/>
       <Playback/>
     </section>
     <div class="instruments"><StillBall/><FlipChart/></div>
@@ -20,6 +21,7 @@ view Page() {
       <Toolbox/>
       <AxisList/>
       <ThrowSettings/>
+      <Gauges/>
     </aside>
   </main>
 }

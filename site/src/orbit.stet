@@ -1,5 +1,6 @@
 // The state of the tool that's floating in the cabin.
 import ./rules/flight { Flight, step_seconds }
+import ./rules/geometry { Vector, turn_by }
 import ./rules/logbook { Logbook }
 import ./rules/model { Model }
 import ./rules/presets { Preset }
@@ -18,6 +19,7 @@ pub var motion = throws.aimed(@shown.axes, @aim)
 pub var book = Logbook()
 pub var pace = Pace.normal
 pub var is_paused = false
+pub var is_held = false
 
 pub fn load(built: Tool) {
   @shown = Model.of(built)
@@ -29,9 +31,20 @@ pub fn throw(new_aim: Throw) {
   launch(throws.aimed(@shown.axes, new_aim))
 }
 
+// Stops the tool, and turns it about a line in the cabin.
+pub fn turn_in_hand(turn: Vector) {
+  launch(throws.at_rest(@shown.axes, turn_by(turn).times(@motion.attitude)))
+  @is_held = true
+}
+
+pub fn let_go(spin: Vector) {
+  if @is_held { launch(throws.flicked(@shown.axes, @motion.attitude, spin)) }
+}
+
 fn launch(new_motion: Flight) {
   @motion = new_motion
   @book = Logbook()
+  @is_held = false
   @is_paused = false
 }
 

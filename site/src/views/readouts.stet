@@ -1,5 +1,6 @@
 // The figures that follow a flight.
 import ../orbit
+import ../rules/behavior { Behavior }
 
 pub view Counter() {
   live count = orbit.motion.flips.count
@@ -11,4 +12,38 @@ pub view Counter() {
     </span>
     if orbit.book.interval() is some(seconds) { <small>"{seconds.to_fixed(2)} s apart"</small> }
   </p>
+}
+
+table caption(doing: Behavior) -> (Str, Str) {
+  :resting  => ("At rest", "Drag across the tool and let go to flick it.")
+  :flipping => ("Flipping by itself", "Drag to catch it, then flick it your own way.")
+  :wobbling => ("Wobbling", "The spin wanders, but doesn't flip.")
+  :steady   => ("Spinning steadily", "The spin stays in line with the momentum.")
+}
+
+pub view Caption() {
+  live words = if orbit.is_held {
+    ("In your hand", "Let go while you're moving to flick it.")
+  } else {
+    caption(Behavior.of(orbit.motion))
+  }
+
+  <p class="caption" role="status"><strong>{@words.0}</strong><span>{@words.1}</span></p>
+}
+
+// The rules work in grams and centimeters, which make for long numbers.
+pub view Gauges() {
+  live momentum = orbit.motion.momentum.length() / 10_000.0
+  live millijoules = orbit.motion.energy() / 10_000.0
+  live wobble = behavior.wobble(orbit.motion)
+
+  <dl class="gauges">
+    <div>
+      <dt>"Momentum"</dt><dd class="momentum">"{@momentum.to_fixed(2)} "<small>"g·m²/s"</small></dd>
+    </div>
+    <div>
+      <dt>"Energy"</dt><dd class="energy">"{@millijoules.to_fixed(1)} "<small>"mJ"</small></dd>
+    </div>
+    <div><dt>"Wobble"</dt><dd class="wobble">"{@wobble.to_fixed(0)}°"</dd></div>
+  </dl>
 }

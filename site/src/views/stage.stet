@@ -4,6 +4,7 @@ import ../draw/cabin
 import ../draw/camera { Frame }
 import ../draw/ink { Pen }
 import ../draw/scene
+import ../hand
 import ../orbit
 import ./painting { keep_painted }
 
@@ -14,6 +15,10 @@ pub view Stage() {
     role="img"
     aria-label="The tool, floating in a cabin"
     on.mount={await keep_painted(element, paint_scene)}
+    on.pointerdown={hand.press(event)}
+    on.pointermove={hand.move(event)}
+    on.pointerup={hand.lift(event)}
+    on.pointercancel={hand.cancel(event)}
   ></canvas>
 }
 

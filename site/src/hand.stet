@@ -1,0 +1,45 @@
+// What the pointer does in the cabin. A drag catches the tool and turns it, and a flick spins it.
+import extra/gestures
+import ./draw/camera { Camera, Frame }
+import ./draw/scene
+import ./orbit
+import ./rules/geometry { Vector, vector }
+
+var pointers = gestures.Pointers.new()
+var flick = gestures.Flick.new()
+
+pub fn press(event: PointerEvent) {
+  if event.button != 0 { return }
+  @pointers.press(event)
+  @flick = gestures.Flick.new()
+}
+
+pub fn move(event: PointerEvent) {
+  motion = @pointers.move(event) else return
+  @flick.add(motion, event.time_stamp)
+  orbit.turn_in_hand(rolled(event, motion.dx, motion.dy))
+}
+
+pub fn lift(event: PointerEvent) {
+  @pointers.lift(event)
+  if @pointers.count() > 0 { return }
+
+  // The speed is in pixels a millisecond.
+  (across, down) = @flick.speed(event.time_stamp) else (0.0, 0.0)
+  orbit.let_go(rolled(event, across, down).scale(1000.0))
+}
+
+pub fn cancel(event: PointerEvent) {
+  @pointers.cancel(event)
+  if @pointers.count() == 0 { orbit.let_go(geometry.zero) }
+}
+
+// The turn that carries the front of the glass ball this many pixels.
+fn rolled(event: PointerEvent, across: F64, down: F64) -> Vector {
+  vector(down, across, 0.0).scale(1.0 / camera_for(event).pixels)
+}
+
+fn camera_for(event: PointerEvent) -> Camera {
+  frame = Frame { width: event.width, height: event.height }
+  scene.cabin_camera(frame, orbit.shown, orbit.motion.attitude)
+}

@@ -1,0 +1,41 @@
+// Says in a word what a flight is doing.
+import ./flight { Flight }
+import ./flips { lined_up }
+import ./geometry { degrees_between }
+
+// A wobble of fewer degrees than this is hard to see.
+const slight_wobble = 3.0
+
+pub type Behavior = resting | flipping | wobbling | steady
+
+pub fn Behavior.of(motion: Flight) -> Behavior {
+  if motion.momentum == geometry.zero { return :resting }
+  if will_flip(motion) { return :flipping }
+  if widest_wobble(motion) < slight_wobble { :steady } else { :wobbling }
+}
+
+// The angle between the spin and the momentum, in degrees.
+pub fn wobble(motion: Flight) -> F64 { degrees_between(motion.own_spin(), motion.own_momentum()) }
+
+// Ease is one over resistance. These are the three axes' eases, and then the flight's own, which
+// is a blend of them that doesn't change as it tumbles.
+fn eases(motion: Flight) -> (F64, F64, F64, F64) {
+  about = motion.axes.resistances
+  own = 2.0 * motion.energy() / motion.momentum.length_squared()
+  (1.0 / about.least, 1.0 / about.middle, 1.0 / about.most, own)
+}
+
+// The wobble swells and shrinks, and is widest when there's no spin about the middle axis.
+fn widest_wobble(motion: Flight) -> F64 {
+  (easy, _, hard, own) = eases(motion)
+  ((easy - own) * (own - hard)).abs().sqrt().atan2(own).to_degrees()
+}
+
+// The middle axis swings equally far each way, so it flips if it ever lines up.
+fn will_flip(motion: Flight) -> Bool {
+  if not motion.axes.resistances.has_unstable_axis() { return false }
+  (easy, middle, hard, own) = eases(motion)
+  outer = if own > middle { easy } else { hard }
+  best_alignment_squared = (outer - own) / (outer - middle)
+  best_alignment_squared > lined_up * lined_up
+}
