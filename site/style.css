@@ -82,6 +82,9 @@ h2 small { font-size: 0.78rem; font-weight: 400; letter-spacing: 0; color: var(-
 .figure { color: var(--chalk) }
 .bar { grid-area: bar; height: 5px; border-radius: 3px; background: currentColor }
 
+.antenna { display: grid; gap: 0.4rem; padding: 0.8rem 1rem; border-radius: 0.6rem; background: #161f33 }
+.antenna label { font-weight: 600 }
+
 .gauges { display: grid; grid-template-columns: 1.6fr 1.2fr 0.8fr; margin: 0; padding-top: 1rem; border-top: 1px solid var(--edge) }
 .gauges div { display: block }
 .gauges :is(dt, small) { font-size: 0.8rem; font-weight: 400; color: var(--dim) }

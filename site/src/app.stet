@@ -1,5 +1,5 @@
 import ./views/axis_list { AxisList }
-import ./views/controls { Playback, ThrowSettings, Toolbox }
+import ./views/controls { AntennaSwitch, Playback, ThrowSettings, Toolbox }
 import ./views/instruments { FlipChart, StillBall }
 import ./views/readouts { Caption, Counter, Gauges }
 import ./views/stage { Stage }
@@ -21,6 +21,7 @@ view Page() {
       <Toolbox/>
       <AxisList/>
       <ThrowSettings/>
+      <AntennaSwitch/>
       <Gauges/>
     </aside>
   </main>

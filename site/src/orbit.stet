@@ -6,6 +6,7 @@ import ./rules/model { Model }
 import ./rules/presets { Preset }
 import ./rules/throws { Throw }
 import ./rules/tool { Tool }
+import ./rules/whip { Whip }
 
 pub table Pace | label: Str | factor: F64 {
   slow         | "¼×"       | 0.25
@@ -17,6 +18,7 @@ pub var shown = Model.of(Preset.handle.build())
 pub var aim = Throw {}
 pub var motion = throws.aimed(@shown.axes, @aim)
 pub var book = Logbook()
+pub var antenna = Whip {}
 pub var pace = Pace.normal
 pub var is_paused = false
 pub var is_held = false
@@ -42,11 +44,15 @@ pub fn let_go(spin: Vector) {
 }
 
 fn launch(new_motion: Flight) {
+  has_antenna = @motion.has_antenna
   @motion = new_motion
+  @motion.set_antenna(has_antenna)
   @book = Logbook()
   @is_held = false
   @is_paused = false
 }
+
+pub fn set_antenna(is_on: Bool) { @motion.set_antenna(is_on) }
 
 pub fn set_pace(new_pace: Pace) { @pace = new_pace }
 
@@ -66,6 +72,7 @@ task pass_time {
     last_frame = now
     while owed_seconds >= step_seconds {
       @motion.step()
+      @antenna.step(@motion.own_spin())
       @book.note(@motion)
       owed_seconds -= step_seconds
     }

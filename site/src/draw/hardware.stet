@@ -18,11 +18,17 @@ pub type Solid =
   | rod(from: Vector, to: Vector)
   | knob(at: Vector, radius: F64)
   | bolt(at: Vector, along: Vector, radius: F64)
-  | wire(from: Vector, to: Vector, color: Text)
+  | wire(from: Vector, to: Vector, color: Text, pixels: F64)
 
 pub fn solids(shown: Model) -> List<Solid> {
   joints = shown.tool.joints
   joints.map(joint => head(shown, joint)) + joints.filter_map(joint => shaft(shown, joint))
+}
+
+pub fn antenna(curve: [Vector]) -> List<Solid> {
+  last = curve.size - 1
+  List.filled_by(last, i => Solid.wire(curve[i], curve[i + 1], "#ff9d42", 4.0))
+    + [Solid.knob(curve[last], 0.45)]
 }
 
 fn head(shown: Model, joint: Joint) -> Solid {
@@ -42,7 +48,7 @@ fn shaft(shown: Model, joint: Joint) -> Solid? {
 
 fn Solid.center(self) -> Vector {
   match self {
-    :rod(from, to) | :wire(from, to, _) => from.mix(to, 0.5)
+    :rod(from, to) | :wire(from, to, _, _) => from.mix(to, 0.5)
     :knob(at, _) | :bolt(at, _, _) => at
   }
 }
@@ -53,7 +59,7 @@ pub fn draw(pen: Pen, eye: Camera, all: [Solid]) {
       :rod(from, to) => draw_rod(pen, eye.spot(from), eye.spot(to))
       :knob(at, radius) => draw_knob(pen, eye.spot(at), radius)
       :bolt(at, along, radius) => draw_bolt(pen, eye, at, along, radius)
-      :wire(from, to, color) => ink.line(pen, [eye.spot(from), eye.spot(to)], color, 2.0)
+      :wire(from, to, color, pixels) => ink.line(pen, [eye.spot(from), eye.spot(to)], color, pixels)
     }
   }
 }

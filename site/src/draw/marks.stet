@@ -27,7 +27,7 @@ pub fn wires(axes: Axes, radius: F64) -> List<Solid> {
     piece = axes.direction(rank).scale(radius / F64(pieces))
     filled = if axes.resistances.role(rank) == :unstable { 0.55 } else { 1.0 }
     for i in -pieces..pieces {
-      all.push(:wire(piece.scale(F64(i)), piece.scale(F64(i) + filled), color(axes, rank)))
+      all.push(:wire(piece.scale(F64(i)), piece.scale(F64(i) + filled), color(axes, rank), 2.0))
     }
   }
 

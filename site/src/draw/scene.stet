@@ -6,6 +6,7 @@ import ../rules/flight { Flight }
 import ../rules/geometry { Turn, Vector, turn_by, vector }
 import ../rules/logbook { Sample }
 import ../rules/model { Model }
+import ../rules/whip { Whip }
 import ./ball
 import ./camera { Camera, Frame }
 import ./hardware
@@ -20,10 +21,13 @@ pub fn cabin_camera(frame: Frame, shown: Model, attitude: Turn) -> Camera {
 }
 
 // The tool as it floats in the cabin.
-pub fn draw(pen: Pen, frame: Frame, shown: Model, motion: Flight, path: [Sample]) {
+pub fn draw(pen: Pen, frame: Frame, shown: Model, motion: Flight, antenna: Whip, path: [Sample]) {
   eye = cabin_camera(frame, shown, motion.attitude)
+  var solids = hardware.solids(shown) + marks.wires(shown.axes, eye.radius)
+  if motion.has_antenna { solids.append(hardware.antenna(antenna.curve(shown))) }
+
   ball.draw_far_half(pen, eye, shown.axes, path)
-  hardware.draw(pen, eye, hardware.solids(shown) + marks.wires(shown.axes, eye.radius))
+  hardware.draw(pen, eye, solids)
   ball.draw_near_half(pen, eye, shown.axes, path)
   if motion.own_momentum().normalize() is some(heading) { draw_momentum(pen, eye, heading) }
 }

@@ -42,7 +42,8 @@ pub fn Axes.momentum_for(self, spin: Vector) -> Vector {
   @stretch(spin, rank => @resistances.about(rank))
 }
 
-fn Axes.stretch(self, original: Vector, factor: fn(Rank) -> F64) -> Vector {
+// Scales the part of a vector that lies along each axis.
+pub fn Axes.stretch(self, original: Vector, factor: fn(Rank) -> F64) -> Vector {
   var total = geometry.zero
   for rank in Rank.all {
     axis = @direction(rank)

@@ -6,12 +6,24 @@ import ./geometry { degrees_between }
 // A wobble of fewer degrees than this is hard to see.
 const slight_wobble = 3.0
 
-pub type Behavior = resting | flipping | wobbling | steady
+// A spin counts as flat once it leans by fewer degrees than this.
+const slight_lean = 1.0
+
+pub type Behavior = resting | flipping | wobbling | steady | draining | settled
 
 pub fn Behavior.of(motion: Flight) -> Behavior {
   if motion.momentum == geometry.zero { return :resting }
+  if motion.has_antenna {
+    return if is_flat(motion) { :settled } else { :draining }
+  }
+
   if will_flip(motion) { return :flipping }
   if widest_wobble(motion) < slight_wobble { :steady } else { :wobbling }
+}
+
+fn is_flat(motion: Flight) -> Bool {
+  share = motion.flat_momentum().length() / motion.momentum.length()
+  share > slight_lean.to_radians().cos() and widest_wobble(motion) < slight_wobble
 }
 
 // The angle between the spin and the momentum, in degrees.

@@ -9,6 +9,9 @@ import ./ranking { Rank }
 
 pub const step_seconds = 1.0 / 480.0
 
+// The largest share of the momentum that a flailing antenna holds, which sets how fast it drains.
+const antenna_share = 0.03
+
 // `attitude` turns the tool's frame into the cabin's. `momentum` is in g·cm²/s.
 pub type Flight {
   pub readonly axes: Axes,
@@ -16,6 +19,7 @@ pub type Flight {
   pub readonly momentum: Vector,
   pub readonly flips: Flips = Flips {},
   pub readonly seconds: F64 = 0.0,
+  pub readonly has_antenna: Bool = false,
 }
   // A tool with a tie has no unstable axis to reverse.
   claim @axes.resistances.has_unstable_axis() or @flips.count == 0
@@ -28,12 +32,20 @@ pub fn Flight.new(axes: Axes, attitude: Turn, momentum: Vector) -> Flight {
   flight
 }
 
+// The antenna is too light to change the axes, so it can go on or come off in flight.
+pub fn Flight.set_antenna(edit self, is_on: Bool) {
+  claim identical(self, Flight { ..old self, has_antenna: is_on })
+
+  @has_antenna = is_on
+}
+
 // Lets a moment pass, with nothing touching the tool.
 pub fn Flight.step(edit self) {
   claim identical(@momentum, old @momentum) and identical(@axes, old @axes)
   claim if @axes.resistances.has_unstable_axis() { @flips == (old @flips).after(@alignment()) }
 
   @tumble()
+  if @has_antenna { @drain() }
   @seconds += step_seconds
   @watch_for_flip()
 }
@@ -59,10 +71,31 @@ fn Flight.turn_extra(edit self, rank: Rank, seconds: F64) {
   @attitude = @attitude.times(turn_by(@axes.direction(rank).scale(angle)))
 }
 
+// A flexing antenna turns energy into heat, and can't change the momentum. So it eases the tool
+// toward the spin that carries that momentum with the least energy.
+fn Flight.drain(edit self) {
+  lean = @flat_momentum().normalize_or_zero().cross(@own_momentum().normalize_or_zero())
+
+  // It works as hard as it can until the lean is down to 30°, and then eases off.
+  effort = min(2.0 * lean.length(), 1.0)
+  speed = effort * antenna_share * @momentum.length() / @axes.resistances.most
+  @attitude = @attitude.times(turn_by(lean.normalize_or_zero().scale(speed * step_seconds)))
+}
+
+// The part of the momentum that's about the axis of most resistance, or any that ties with it.
+pub fn Flight.flat_momentum(self) -> Vector {
+  resistances = @axes.resistances
+  @axes.stretch(@own_momentum(), rank => if resistances.about(rank) == resistances.most {
+    1.0
+  } else {
+    0.0
+  })
+}
+
 // The angular momentum, in the tool's own frame.
 pub fn Flight.own_momentum(self) -> Vector { @attitude.inverse().rotate(@momentum) }
 
-pub fn Flight.momentum_about(self, rank: Rank) -> F64 { @own_momentum().dot(@axes.direction(rank)) }
+fn Flight.momentum_about(self, rank: Rank) -> F64 { @own_momentum().dot(@axes.direction(rank)) }
 
 // The angular velocity in radians a second, in the tool's own frame.
 pub fn Flight.own_spin(self) -> Vector { @axes.spin_for(@own_momentum()) }

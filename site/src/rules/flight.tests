@@ -93,3 +93,30 @@ test "a flick gives the spin that was asked for, up to the top speed" {
   flight = throws.flicked(axes, attitude, vector(0.0, asked, 0.0))
   expect (attitude.rotate(flight.own_spin()) - vector(0.0, given, 0.0)).length() < 1e-9
 }
+
+test "an antenna never adds energy, and borrows little momentum" (
+  additions: List<Addition>,
+  throw: Throw,
+) {
+  set_time_limit(120s)
+  built = lump(additions)
+  var flight = thrown(built, throw)
+  flight.set_antenna(true)
+  for _ in 0..3 {
+    energy = flight.energy()
+    fly(edit flight, 1)
+    before = flight.attitude
+    flight.step()
+    borrowed = filmed_momentum(built, before, flight.attitude) - flight.momentum
+    expect borrowed.length() < 0.031 * flight.momentum.length()
+    expect flight.energy() <= energy * (1.0 + 1e-6)
+  }
+}
+
+test "an antenna brings every ready-made tool to a flat spin" {
+  var flight = thrown(Preset.all[each(0..7)].build(), Throw { rank: Rank.all[each(0..3)] })
+  flight.set_antenna(true)
+  fly(edit flight, 400)
+  flat_energy = flight.momentum.length_squared() / (2.0 * flight.axes.resistances.most)
+  expect flight.energy().is_near(flat_energy, 1e-4 * flat_energy)
+}

@@ -4,7 +4,7 @@ import extra/space
 import ./axes { Axes }
 import ./flight { Flight }
 import ./geometry { Turn, Vector, vector }
-import ./ranking { Rank }
+import ./ranking { Rank, Resistances }
 
 pub const max_rpm = 150
 
@@ -19,12 +19,21 @@ pub data Throw { rank: Rank = :middle, rpm: Rpm = 70, miss: Miss = 2 }
 const line_of_throw = vector(0.94, 0.2, 0.28).normalize_or_zero()
 
 pub fn aimed(axes: Axes, throw: Throw) -> Flight {
-  stray = axes.direction(if throw.rank == :middle { :most } else { :middle })
+  stray = axes.direction(strays_toward(throw.rank, axes.resistances))
   angle = F64(throw.miss).to_radians()
   heading = axes.direction(throw.rank).scale(angle.cos()) + stray.scale(angle.sin())
   strength = radians_a_second(throw.rpm) / axes.spin_for(heading).length()
   attitude = space.Quat.rotation_between(heading, line_of_throw) else panic("neither is zero")
   Flight(axes, attitude, line_of_throw.scale(strength))
+}
+
+// A throw strays toward an axis with another resistance, since a tied one would be no miss at all.
+fn strays_toward(rank: Rank, resistances: Resistances) -> Rank {
+  match rank {
+    :least => if resistances.least < resistances.middle { :middle } else { :most }
+    :middle => if resistances.middle < resistances.most { :most } else { :least }
+    :most => if resistances.middle < resistances.most { :middle } else { :least }
+  }
 }
 
 // Lets the tool go as it lies. `spin` is in the cabin's frame, and is held to the top speed.

@@ -46,6 +46,24 @@ pub view ThrowSettings() {
   </div>
 }
 
+pub view AntennaSwitch() {
+  <div class="antenna">
+    <label>
+      <input
+        type="checkbox"
+        role="switch"
+        checked={orbit.motion.has_antenna}
+        on.change={orbit.set_antenna(checked)}
+      />
+      "Floppy antenna"
+    </label>
+    <p class="muted">
+      "It drains energy but not momentum, so only a spin with the most resistance can last. "
+      "That's what sent Explorer 1 tumbling in 1958. Try the satellite about A."
+    </p>
+  </div>
+}
+
 pub view Playback() {
   <div class="playback row">
     <button

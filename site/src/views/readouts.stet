@@ -19,6 +19,8 @@ table caption(doing: Behavior) -> (Str, Str) {
   :flipping => ("Flipping by itself", "Drag to catch it, then flick it your own way.")
   :wobbling => ("Wobbling", "The spin wanders, but doesn't flip.")
   :steady   => ("Spinning steadily", "The spin stays in line with the momentum.")
+  :draining => ("Losing energy", "Each flex of the antenna turns a little of it into heat.")
+  :settled  => ("Settled", "A flat, steady twirl, with all of its momentum.")
 }
 
 pub view Caption() {

@@ -34,5 +34,5 @@ fn paint_cabin(canvas: HTMLCanvasElement) {
 }
 
 fn paint_scene(pen: Pen, frame: Frame) {
-  scene.draw(pen, frame, orbit.shown, orbit.motion, orbit.book.samples)
+  scene.draw(pen, frame, orbit.shown, orbit.motion, orbit.antenna, orbit.book.samples)
 }
