@@ -15,7 +15,7 @@ body { margin: 0; background: var(--night) }
 
 main {
   display: grid;
-  grid-template: "stage panel" minmax(0, 1fr) "instruments panel" clamp(10rem, 27dvh, 16rem) / minmax(0, 1fr) 23rem;
+  grid-template: "stage panel" minmax(0, 1fr) "instruments panel" auto / minmax(0, 1fr) 23rem;
   height: 100dvh;
   min-height: 34rem;
   background: var(--panel);
@@ -46,14 +46,13 @@ h1, h2, p { margin: 0 }
 /* The panel of controls. */
 .panel {
   grid-area: panel;
-  display: flex;
-  flex-direction: column;
-  gap: 1.25rem;
-  padding: 1.25rem;
+  padding: 0.5rem 1.25rem 1rem;
   overflow-y: auto;
   border-left: 1px solid var(--edge);
 }
 
+.panel [role="tab"] { flex: 1; justify-content: center; font-size: 1rem }
+.panel [role="tabpanel"] { display: grid; gap: 1.2rem; padding-top: 1.1rem }
 .panel .stack { --gap: 0.7rem }
 h2 { display: flex; justify-content: space-between; align-items: baseline; gap: 1rem; font-size: 0.95rem }
 h2 small { font-size: 0.78rem; font-weight: 400; letter-spacing: 0; color: var(--dim) }
@@ -64,7 +63,10 @@ h2 small { font-size: 0.78rem; font-weight: 400; letter-spacing: 0; color: var(-
 
 .toolbox { display: flex; flex-wrap: wrap; gap: 0.4rem }
 .toolbox button { flex: 1 0 22% }
-.toolbox [aria-pressed="true"] { background: var(--chalk); color: var(--night) }
+.toolbox button.icon { flex: none }
+.choices { display: flex; gap: 0.4rem }
+.choices button { flex: 1; padding-inline: 0 }
+.panel [aria-pressed="true"] { background: var(--chalk); color: var(--night) }
 
 .axes { display: grid; gap: 0.8rem; margin: 0; padding: 0; list-style: none }
 
@@ -91,7 +93,7 @@ h2 small { font-size: 0.78rem; font-weight: 400; letter-spacing: 0; color: var(-
 .gauges dd { margin: 0; font-size: 1.35rem; font-weight: 600; white-space: nowrap }
 
 /* The pictures below the cabin. */
-.instruments { grid-area: instruments; display: grid; grid-template-columns: 19rem minmax(0, 1fr); border-top: 1px solid var(--edge) }
+.instruments { grid-area: instruments; height: clamp(10rem, 27dvh, 16rem); display: grid; grid-template-columns: 19rem minmax(0, 1fr); border-top: 1px solid var(--edge) }
 .instrument { display: grid; grid-template: auto minmax(0, 1fr) / minmax(0, 1fr); gap: 0.5rem; min-height: 0; padding: 0.8rem 1.25rem 0.5rem }
 .instrument + .instrument { border-left: 1px solid var(--edge) }
 .instrument canvas { width: 100%; height: 100% }

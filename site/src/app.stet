@@ -1,7 +1,8 @@
-import ./views/axis_list { AxisList }
-import ./views/controls { AntennaSwitch, Playback, ThrowSettings, Toolbox }
+import ./orbit
+import ./views/controls { Playback }
 import ./views/instruments { FlipChart, StillBall }
-import ./views/readouts { Caption, Counter, Gauges }
+import ./views/panel { Panel }
+import ./views/readouts { Caption, Counter }
 import ./views/stage { Stage }
 
 view Page() {
@@ -12,17 +13,15 @@ view Page() {
         <h1>"Tumbling Tools in Orbit"</h1>
         <p>"Nothing touches it, and still it turns around."</p>
       </hgroup>
-      <Counter/>
       <Caption/>
-      <Playback/>
+      if orbit.mode == :spinning {
+        <Counter/>
+        <Playback/>
+      }
     </section>
-    <div class="instruments"><StillBall/><FlipChart/></div>
-    <aside class="panel">
-      <Toolbox/>
-      <AxisList/>
-      <ThrowSettings/>
-      <AntennaSwitch/>
-      <Gauges/>
-    </aside>
+    <Panel/>
+    if orbit.mode == :spinning {
+      <div class="instruments"><StillBall/><FlipChart/></div>
+    }
   </main>
 }

@@ -1,9 +1,11 @@
 // What the pointer does in the cabin. A drag catches the tool and turns it, and a flick spins it.
 import extra/gestures
-import ./draw/camera { Camera, Frame }
+import ./draw/bench
+import ./draw/camera { Camera, Frame, Spot }
 import ./draw/scene
 import ./orbit
 import ./rules/geometry { Vector, vector }
+import ./workshop
 
 var pointers = gestures.Pointers.new()
 var flick = gestures.Flick.new()
@@ -21,7 +23,8 @@ pub fn move(event: PointerEvent) {
 }
 
 pub fn lift(event: PointerEvent) {
-  @pointers.lift(event)
+  is_click = @pointers.lift(event)
+  if is_click and orbit.mode == :building { choose(event) }
   if @pointers.count() > 0 { return }
 
   // The speed is in pixels a millisecond.
@@ -32,6 +35,15 @@ pub fn lift(event: PointerEvent) {
 pub fn cancel(event: PointerEvent) {
   @pointers.cancel(event)
   if @pointers.count() == 0 { orbit.let_go(geometry.zero) }
+}
+
+fn choose(event: PointerEvent) {
+  click = Spot { x: event.x, y: event.y }
+  choice = bench.choice_at(click, camera_for(event), orbit.shown, workshop.selected) else return
+  match choice {
+    :joint(cell) => workshop.select(cell)
+    :new_rod(to) => workshop.add_rod(to)
+  }
 }
 
 // The turn that carries the front of the glass ball this many pixels.

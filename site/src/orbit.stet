@@ -1,6 +1,6 @@
 // The state of the tool that's floating in the cabin.
 import ./rules/flight { Flight, step_seconds }
-import ./rules/geometry { Vector, turn_by }
+import ./rules/geometry { Vector, turn_by, vector }
 import ./rules/logbook { Logbook }
 import ./rules/model { Model }
 import ./rules/presets { Preset }
@@ -14,6 +14,15 @@ pub table Pace | label: Str | factor: F64 {
   fast         | "4×"       | 4.0
 }
 
+pub table Mode | label: Str {
+  spinning     | "Spin it"
+  building     | "Build your own"
+}
+
+// A tool is built upright, and seen a little from above and to one side.
+const on_bench = turn_by(vector(0.4, 0.0, 0.0)).times(turn_by(vector(0.0, -0.55, 0.0)))
+
+pub var mode = Mode.spinning
 pub var shown = Model.of(Preset.handle.build())
 pub var aim = Throw {}
 pub var motion = throws.aimed(@shown.axes, @aim)
@@ -25,10 +34,23 @@ pub var is_held = false
 
 pub fn load(built: Tool) {
   @shown = Model.of(built)
-  throw(Throw { ..@aim, rank: :middle })
+  match @mode {
+    :spinning => throw(Throw { ..@aim, rank: :middle })
+    :building => launch(throws.at_rest(@shown.axes, @motion.attitude))
+  }
+}
+
+pub fn set_mode(new_mode: Mode) {
+  if new_mode == @mode { return }
+  @mode = new_mode
+  match new_mode {
+    :spinning => throw(Throw { ..@aim, rank: :middle })
+    :building => launch(throws.at_rest(@shown.axes, on_bench))
+  }
 }
 
 pub fn throw(new_aim: Throw) {
+  @mode = :spinning
   @aim = new_aim
   launch(throws.aimed(@shown.axes, new_aim))
 }
@@ -40,7 +62,8 @@ pub fn turn_in_hand(turn: Vector) {
 }
 
 pub fn let_go(spin: Vector) {
-  if @is_held { launch(throws.flicked(@shown.axes, @motion.attitude, spin)) }
+  if @is_held and @mode == :spinning { launch(throws.flicked(@shown.axes, @motion.attitude, spin)) }
+  @is_held = false
 }
 
 fn launch(new_motion: Flight) {
@@ -60,7 +83,7 @@ pub fn toggle_pause() { @is_paused = not @is_paused }
 
 // Every step is the same length, so the motion doesn't depend on the screen's frame rate.
 task pass_time {
-  run while not @is_paused
+  run while @mode == :spinning and not @is_paused
 
   var last_frame = await Window.next_frame()
   var owed_seconds = 0.0

@@ -14,3 +14,7 @@ pub fn arrive(address: Str = "/") -> BrowserTab {
 pub fn shown(tab: BrowserTab, selector: Str) -> Text { tab.texts(css(selector)).join(" | ") }
 
 pub fn flip_count(tab: BrowserTab) -> Text { shown(tab, ".counter strong") }
+
+pub fn click_each(tab: BrowserTab, labels: [Str]) {
+  for label in labels { tab.click(label) }
+}

@@ -100,9 +100,11 @@ fn draw_handrail(pen: Pen, wall: Wall, along: F64, near: F64, far: F64) {
 }
 
 fn draw_porthole(pen: Pen, wall: Wall) {
+  // The wall stretches with the frame, and this keeps the window round.
+  half_height = min(0.19 * wall.frame.width / wall.frame.height, 0.36)
   rim = List.filled_by(64, step => {
     angle = F64(step) * tau / 64.0
-    wall.spot(0.5 + 0.31 * angle.sin(), 1.38 + 0.25 * angle.cos())
+    wall.spot(0.5 + half_height * angle.sin(), 1.38 + 0.25 * angle.cos())
   })
 
   thickness = wall.frame.width / 60.0

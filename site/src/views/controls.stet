@@ -3,6 +3,7 @@ import icons { Icon }
 import ../orbit { Pace }
 import ../rules/presets { Preset }
 import ../rules/throws { Throw, max_rpm }
+import ../workshop
 
 pub view Toolbox() {
   <div class="toolbox" role="group" aria-label="Ready-made tools">
@@ -10,7 +11,7 @@ pub view Toolbox() {
       <button
         class="small"
         aria-pressed={orbit.shown.tool == preset.build()}
-        on.click={orbit.load(preset.build())}
+        on.click={workshop.load(preset.build())}
       >
         {preset.label}
       </button>

@@ -1,11 +1,13 @@
 // The cabin, and the tool in it.
 import browser
+import ../draw/bench
 import ../draw/cabin
 import ../draw/camera { Frame }
 import ../draw/ink { Pen }
 import ../draw/scene
 import ../hand
 import ../orbit
+import ../workshop
 import ./painting { keep_painted }
 
 pub view Stage() {
@@ -34,5 +36,9 @@ fn paint_cabin(canvas: HTMLCanvasElement) {
 }
 
 fn paint_scene(pen: Pen, frame: Frame) {
-  scene.draw(pen, frame, orbit.shown, orbit.motion, orbit.antenna, orbit.book.samples)
+  (shown, motion) = (orbit.shown, orbit.motion)
+  match orbit.mode {
+    :spinning => scene.draw(pen, frame, shown, motion, orbit.antenna, orbit.book.samples)
+    :building => bench.draw(pen, frame, shown, motion.attitude, workshop.selected)
+  }
 }

@@ -1,0 +1,31 @@
+// The panel beside the cabin, with a tab for spinning and one for building.
+import widgets/tabs
+import ../orbit { Mode }
+import ./axis_list { AxisList }
+import ./builder { Builder }
+import ./controls { AntennaSwitch, ThrowSettings, Toolbox }
+import ./readouts { Gauges }
+
+pub view Panel() {
+  <aside class="panel">
+    <tabs.Tabs
+      id="mode"
+      aria-label="Mode"
+      items={Mode.all}
+      selected={orbit.mode}
+      on.select={orbit.set_mode(value)}
+    >
+      view label(mode) { {mode.label} }
+    </tabs.Tabs>
+    <tabs.Panel id="mode">
+      <Toolbox/>
+      if orbit.mode == :building { <Builder/> }
+      <AxisList/>
+      if orbit.mode == :spinning {
+        <ThrowSettings/>
+        <AntennaSwitch/>
+        <Gauges/>
+      }
+    </tabs.Panel>
+  </aside>
+}

@@ -1,0 +1,80 @@
+import test_tabs { BrowserTab, css, wait }
+import ./visitor { arrive, click_each, flip_count, interval, shown }
+
+with test_tabs
+
+fn empty_bench() -> BrowserTab {
+  tab = arrive()
+  click_each(tab, ["Build your own", "Start over"])
+  tab
+}
+
+// Points at a place that's measured from the cabin's center, in radii of the ball, with y going up.
+fn point(tab: BrowserTab, x: F64, y: F64) {
+  box = tab.bounding_box(css(".scene"))
+  radius = 0.37 * box.height
+  tab.point_at(css(".scene"), box.width / 2.0 + x * radius, box.height / 2.0 - y * radius)
+}
+
+fn click_at(tab: BrowserTab, x: F64, y: F64) {
+  point(tab, x, y)
+  tab.pointer_down()
+  tab.pointer_up()
+}
+
+test "a T-handle that's built by hand flips like the ready-made one" {
+  set_time_limit(120s)
+  tab = empty_bench()
+  expect shown(tab, ".role") == "Tied | Tied | Tied"
+  click_each(tab, ["Left", "Left", "100 g", "Next joint", "Right", "Right", "100 g", "Next joint"])
+  expect shown(tab, ".role") == "Stable | Tied | Tied"
+  click_each(tab, ["Front", "Front", "Front", "100 g"])
+  expect shown(tab, ".rods, .mass") == "7 of 40 used | 395 g in all"
+  expect shown(tab, ".figure") == "24,983 g·cm² | 31,334 g·cm² | 56,059 g·cm²"
+  tab.click(each("Spin it", "Spin about B"))
+  wait(interval * 2)
+  expect flip_count(tab) == "2"
+}
+
+test "a rod can't double back or leave the grid" {
+  tab = empty_bench()
+  click_each(tab, ["Up", "Up", "Up", "Up", "Up"])
+  expect tab.is_disabled("Up") and tab.is_disabled("Down") and not tab.is_disabled("Left")
+}
+
+test "a click on a plus adds a rod, and a click on a joint selects it" {
+  tab = empty_bench()
+  click_at(tab, 0.0, 0.4)
+  expect shown(tab, ".rods") == "1 of 40 used" and tab.is_disabled("Down")
+  click_at(tab, 0.0, -0.28)
+  expect tab.is_disabled("Up") and tab.is_disabled("Cut off")
+  click_at(tab, 1.0, 1.0)
+  expect shown(tab, ".rods") == "1 of 40 used"
+}
+
+test "a flick only turns a tool that's being built, and the buttons follow the view" {
+  tab = empty_bench()
+  tab.click("Right")
+  point(tab, -1.4, 0.0)
+  tab.pointer_down()
+  for x in [-0.5, 0.5, 1.74] {
+    wait(20ms)
+    point(tab, x, 0.0)
+  }
+
+  tab.pointer_up()
+  for _ in 0..4 {
+    wait(200ms)
+    expect tab.is_disabled("Right") and not tab.is_disabled("Left")
+  }
+}
+
+test "a cut takes the whole branch, and can be undone and redone" {
+  tab = arrive()
+  click_each(tab, ["Build your own", "Next joint", "Cut off"])
+  expect shown(tab, ".mass") == "270 g in all"
+  click_each(tab, ["None", "Undo"])
+  expect shown(tab, ".mass") == "395 g in all" and tab.is_disabled("Undo")
+  click_each(tab, ["Redo", "Jack", "Undo"])
+  expect shown(tab, ".mass") == "270 g in all"
+}
