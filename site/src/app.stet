@@ -1,3 +1,4 @@
+import widgets/toasts
 import ./orbit
 import ./views/controls { Playback }
 import ./views/instruments { FlipChart, StillBall }
@@ -23,5 +24,6 @@ view Page() {
     if orbit.mode == :spinning {
       <div class="instruments"><StillBall/><FlipChart/></div>
     }
+    <toasts.ToastList/>
   </main>
 }

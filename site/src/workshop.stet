@@ -1,17 +1,25 @@
 // The changes that a viewer makes to the tool, and their history.
+import storage
 import extra/undo
 import ./orbit
 import ./rules/bearings
 import ./rules/grid { Cell, Direction }
+import ./rules/recipe
 import ./rules/tool { Bolt, Tool }
 
-data Version { tool: Tool, selected: Cell }
+// `mine` is the recipe of the last tool that the viewer worked on.
+data Version { tool: Tool, selected: Cell, mine: Text }
 
 // This is always one of the tool's joints.
 pub var selected = Cell {}
 pub var history = undo.History<Version>.new()
 
-live current = Version { tool: orbit.shown.tool, selected: @selected }
+// Undo mustn't erase what another tab has saved.
+live saved = storage.slot("my-tool", Text(), on.outside_change: @history.clear())
+live current = Version { tool: orbit.shown.tool, selected: @selected, mine: @saved.value }
+
+pub live mine = if @saved.value.is_empty() { none } else { recipe.build(@saved.value) }
+pub live is_showing_mine = @mine is not none and recipe.spell(@current.tool) == @saved.value
 
 pub fn select(cell: Cell) { @selected = cell }
 
@@ -28,21 +36,23 @@ pub fn room_toward(seen: Direction) -> Cell? {
 
 pub fn add_rod(to: Cell) {
   var changed = copy @current.tool
-  if changed.add_rod(@selected, to) { change_to(changed, to) }
+  if changed.add_rod(@selected, to) { rework(changed, to) }
 }
 
 pub fn set_bolt(bolt: Bolt) {
   var changed = copy @current.tool
   changed.set_bolt(@selected, bolt)
-  change_to(changed, @selected)
+  rework(changed, @selected)
 }
 
 pub fn remove_selected() {
   holder = @current.tool.joint_at(@selected)?.from else return
-  change_to(@current.tool.without(@selected), holder)
+  rework(@current.tool.without(@selected), holder)
 }
 
-pub fn load(built: Tool) { change_to(built, Cell {}) }
+pub fn load(built: Tool) {
+  change_to(Version { ..@current, tool: built, selected: Cell {} })
+}
 
 pub fn step_back() {
   var version = copy @current
@@ -54,12 +64,18 @@ pub fn step_forward() {
   if @history.redo(edit version) { show(version) }
 }
 
-fn change_to(built: Tool, joint: Cell) {
-  if built != @current.tool { @history.record(@current) }
-  show(Version { tool: built, selected: joint })
+fn rework(built: Tool, joint: Cell) {
+  if built == @current.tool { return }
+  change_to(Version { tool: built, selected: joint, mine: recipe.spell(built) })
+}
+
+fn change_to(version: Version) {
+  if version.tool != @current.tool { @history.record(@current) }
+  show(version)
 }
 
 fn show(version: Version) {
   @selected = version.selected
+  if version.mine != @saved.value { @saved.set(version.mine) }
   orbit.load(version.tool)
 }

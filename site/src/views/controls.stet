@@ -6,7 +6,7 @@ import ../rules/throws { Throw, max_rpm }
 import ../workshop
 
 pub view Toolbox() {
-  <div class="toolbox" role="group" aria-label="Ready-made tools">
+  <div class="toolbox" role="group" aria-label="Tools">
     for preset in Preset.all {
       <button
         class="small"
@@ -16,6 +16,14 @@ pub view Toolbox() {
         {preset.label}
       </button>
     }
+    <button
+      class="small"
+      aria-pressed={workshop.is_showing_mine}
+      disabled={workshop.mine is none}
+      on.click={if workshop.mine is some(built) { workshop.load(built) }}
+    >
+      "My tool"
+    </button>
   </div>
 }
 

@@ -1,6 +1,8 @@
 // The panel beside the cabin, with a tab for spinning and one for building.
+import icons { Icon }
 import widgets/tabs
 import ../orbit { Mode }
+import ../sharing
 import ./axis_list { AxisList }
 import ./builder { Builder }
 import ./controls { AntennaSwitch, ThrowSettings, Toolbox }
@@ -26,6 +28,9 @@ pub view Panel() {
         <AntennaSwitch/>
         <Gauges/>
       }
+      <button class="ghost" on.click={sharing.copy_link()}>
+        <Icon name={icons.link}/>"Copy a link to this tool"
+      </button>
     </tabs.Panel>
   </aside>
 }

@@ -1,0 +1,30 @@
+import test_tabs { wait }
+import ./visitor { arrive, click_each, shown }
+
+with test_tabs
+
+test "a copied link opens the same tool" {
+  tab = arrive()
+  click_each(tab, ["Build your own", "Start over", "Up", "200 g", "Copy a link to this tool"])
+  expect tab.copied() is some(link) and link.ends_with("/?tool=u3d")
+  tab.visit("/?tool=u3d")
+  tab.click("Build your own")
+  expect shown(tab, ".mass") == "215 g in all"
+}
+
+test "a broken link says so, and shows the T-handle" {
+  tab = arrive("/?tool=uuuuuuuu")
+  wait(200ms)
+  expect tab.is_visible("That link's tool couldn't be built, so here's the T-handle.")
+  expect shown(tab, ".toolbox [aria-pressed=true]") == "T-handle"
+}
+
+test "my tool outlasts a ready-made one, a change that's undone and a friend's link" {
+  tab = arrive()
+  expect tab.is_disabled("My tool")
+  click_each(tab, ["Build your own", "200 g", "Jack", "50 g", "Undo"])
+  tab.visit("/?tool=u3d")
+  click_each(tab, ["My tool", "Build your own"])
+  expect shown(tab, ".mass") == "590 g in all"
+  expect shown(tab, ".toolbox [aria-pressed=true]") == "My tool"
+}
