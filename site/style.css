@@ -99,3 +99,25 @@ h2 small { font-size: 0.78rem; font-weight: 400; letter-spacing: 0; color: var(-
 .instrument canvas { width: 100%; height: 100% }
 .instrument p { place-self: center }
 .trace-key::before { content: "━ "; color: #ffe680 }
+
+/* On a narrow screen the cabin stays in view, and the controls scroll beneath it. */
+@media (max-width: 60rem) {
+  main { display: block; height: auto; min-height: 100dvh }
+  .stage { position: sticky; top: 0; z-index: 2; height: 54dvh; border-bottom: 1px solid var(--edge) }
+  .stage hgroup { top: 0.75rem; left: 1rem }
+  .stage h1 { font-size: 1.1rem }
+  .stage hgroup p { display: none }
+  .counter { top: 0.6rem; right: 1rem; line-height: 1.2 }
+  .counter strong { font-size: 2.25rem }
+  .caption { bottom: 0.5rem; left: 1rem; right: 11.5rem; font-size: 0.78rem; line-height: 1.25 }
+  .caption strong { font-size: 0.95rem }
+  .playback { bottom: 0.6rem; right: 0.75rem; --gap: 0.3rem }
+  .panel { border-left: 0 }
+  .instruments { height: auto; grid-template: 17rem 13rem / minmax(0, 1fr) }
+  .instrument + .instrument { border-left: 0 }
+}
+
+/* A phone on its side has no room for both. */
+@media (max-width: 60rem) and (max-height: 32rem) {
+  .stage { position: relative; height: 85dvh }
+}

@@ -1,4 +1,5 @@
 import widgets/toasts
+import ./keys
 import ./orbit
 import ./views/controls { Playback }
 import ./views/instruments { FlipChart, StillBall }
@@ -7,7 +8,7 @@ import ./views/readouts { Caption, Counter }
 import ./views/stage { Stage }
 
 view Page() {
-  <main class="dark">
+  <main class="dark" on.keydown={keys.press(event)}>
     <section class="stage">
       <Stage/>
       <hgroup>

@@ -1,4 +1,4 @@
-import test_tabs { css, wait }
+import test_tabs { css, open_blank_tab, wait }
 import ./visitor { arrive, flip_count, interval, shown }
 
 with test_tabs
@@ -63,4 +63,40 @@ test "time can be stopped, hurried and slowed" {
   tab.click("¼×")
   wait(interval * 4)
   expect flip_count(tab) == "5"
+}
+
+test "keys pause, throw and undo" {
+  tab = arrive()
+  tab.press("p")
+  expect shown(tab, ".caption strong") == "Paused"
+  tab.press("c")
+  expect shown(tab, ".caption strong") == "Spinning steadily"
+  tab.click("Build your own")
+  tab.click("Down")
+  tab.press("ctrl+z")
+  expect shown(tab, ".rods") == "7 of 40 used"
+  tab.press("b")
+  expect shown(tab, ".caption strong") == "Flipping by itself"
+}
+
+test "the page waits to be started if the viewer asks for less motion" {
+  tab = open_blank_tab()
+  tab.set_reduced_motion(true)
+  tab.visit("/")
+  expect shown(tab, ".caption strong") == "Paused"
+}
+
+test "both tabs fit a phone" {
+  tab = arrive()
+  tab.resize(360, 740)
+  tab.click(each("Spin it", "Build your own"))
+  expect not tab.overflows_horizontally(css("html"))
+  expect not tab.overflows_horizontally(css(".panel"))
+}
+
+test "no run of clicks makes the page panic" {
+  set_time_limit(120s)
+  tab = arrive()
+  tab.click(each("Spin it", "Build your own"))
+  tab.run_random_steps(40)
 }

@@ -1,4 +1,5 @@
 // The state of the tool that's floating in the cabin.
+import browser
 import ./rules/flight { Flight, step_seconds }
 import ./rules/geometry { Vector, turn_by, vector }
 import ./rules/logbook { Logbook }
@@ -7,6 +8,7 @@ import ./rules/presets { Preset }
 import ./rules/throws { Throw }
 import ./rules/tool { Tool }
 import ./rules/whip { Whip }
+import ./rules/ranking { Rank }
 
 pub table Pace | label: Str | factor: F64 {
   slow         | "¼×"       | 0.25
@@ -29,13 +31,13 @@ pub var motion = throws.aimed(@shown.axes, @aim)
 pub var book = Logbook()
 pub var antenna = Whip {}
 pub var pace = Pace.normal
-pub var is_paused = false
+pub var is_paused = window.match_media("(prefers-reduced-motion: reduce)").matches
 pub var is_held = false
 
 pub fn load(built: Tool) {
   @shown = Model.of(built)
   match @mode {
-    :spinning => throw(Throw { ..@aim, rank: :middle })
+    :spinning => spin_about(:middle)
     :building => launch(throws.at_rest(@shown.axes, @motion.attitude))
   }
 }
@@ -44,10 +46,12 @@ pub fn set_mode(new_mode: Mode) {
   if new_mode == @mode { return }
   @mode = new_mode
   match new_mode {
-    :spinning => throw(Throw { ..@aim, rank: :middle })
+    :spinning => spin_about(:middle)
     :building => launch(throws.at_rest(@shown.axes, on_bench))
   }
 }
+
+pub fn spin_about(rank: Rank) { throw(Throw { ..@aim, rank }) }
 
 pub fn throw(new_aim: Throw) {
   @mode = :spinning

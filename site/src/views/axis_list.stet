@@ -3,7 +3,6 @@ import icons { Icon }
 import ../draw/marks
 import ../orbit
 import ../rules/ranking { Rank, Resistances }
-import ../rules/throws { Throw }
 
 pub view AxisList() {
   <section class="stack">
@@ -24,11 +23,7 @@ view Axis(rank: Rank) {
     <strong class="role">{@resistances.role(rank).label}</strong>
     <span class="figure">"{@resistances.figure(rank)} g·cm²"</span>
     <span class="bar" style.width="{@percent.round_to(1)}%"></span>
-    <button
-      class="small"
-      aria-label="Spin about {rank.letter}"
-      on.click={orbit.throw(Throw { ..orbit.aim, rank })}
-    >
+    <button class="small" aria-label="Spin about {rank.letter}" on.click={orbit.spin_about(rank)}>
       <Icon name={icons.rotate_cw}/>"Spin"
     </button>
   </li>

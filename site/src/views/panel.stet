@@ -1,6 +1,8 @@
 // The panel beside the cabin, with a tab for spinning and one for building.
 import icons { Icon }
+import widgets/shortcuts
 import widgets/tabs
+import ../keys
 import ../orbit { Mode }
 import ../sharing
 import ./axis_list { AxisList }
@@ -31,6 +33,9 @@ pub view Panel() {
       <button class="ghost" on.click={sharing.copy_link()}>
         <Icon name={icons.link}/>"Copy a link to this tool"
       </button>
+      <details class="wide-only muted">
+        <summary>"Keys"</summary><shortcuts.Sheet commands={keys.commands}/>
+      </details>
     </tabs.Panel>
   </aside>
 }

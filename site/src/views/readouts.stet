@@ -26,6 +26,8 @@ table caption(doing: Behavior) -> (Str, Str) {
 pub view Caption() {
   live words = if orbit.mode == :building {
     ("On the bench", "Pick a joint, then a + to add a rod. Drag to turn it.")
+  } else if orbit.is_paused {
+    ("Paused", "Press play, or flick it.")
   } else if orbit.is_held {
     ("In your hand", "Let go while you're moving to flick it.")
   } else {
