@@ -8,7 +8,7 @@ import ../rules/logbook { Sample }
 import ../rules/model { Model }
 import ../rules/whip { Whip }
 import ./ball
-import ./camera { Camera, Frame }
+import ./camera { Camera, Frame, Spot }
 import ./hardware
 import ./ink { Pen }
 import ./marks
@@ -34,14 +34,24 @@ pub fn draw(pen: Pen, frame: Frame, shown: Model, motion: Flight, antenna: Whip,
 
 // An arrow that's run through the ball, like a skewer.
 fn draw_momentum(pen: Pen, eye: Camera, heading: Vector) {
-  for end in [heading, -heading] {
+  // The head's end comes last, so that the head is dimmed with it when it's behind the ball.
+  for end in [-heading, heading] {
+    pen.global_alpha = if eye.on_ball(end).depth < -0.4 { 0.4 } else { 1.0 }
     ink.line(pen, [eye.on_ball(end.scale(1.07)), eye.on_ball(end.scale(1.2))], ink.chalk, 3.0)
   }
 
   (neck, tip) = (eye.on_ball(heading.scale(1.2)), eye.on_ball(heading.scale(1.28)))
   (x, y) = ((tip.y - neck.y) * 0.4, (neck.x - tip.x) * 0.4)
   ink.shape(pen, [tip, neck.shifted(x, y), neck.shifted(-x, -y)], ink.chalk)
-  ink.label(pen, "momentum", neck.shifted(-12.0, -24.0), ink.chalk)
+  beside = Spot { x: neck.x, y: if tip.y > neck.y { tip.y + 18.0 } else { tip.y - 18.0 } }
+  ink.label(pen, "momentum", kept_in_frame(beside, eye), ink.chalk)
+  pen.global_alpha = 1
+}
+
+// Moves a label far enough from the frame's edges that it isn't cut off.
+fn kept_in_frame(at: Spot, eye: Camera) -> Spot {
+  (width, height) = (2.0 * eye.center.x, 2.0 * eye.center.y)
+  Spot { x: max(min(at.x, width - 46.0), 46.0), y: max(min(at.y, height - 8.0), 8.0) }
 }
 
 // The same ball, as it looks to someone who tumbles along with it.

@@ -64,7 +64,7 @@ fn textbook_interval(flight: Flight) -> F64 {
 }
 
 test "fifty flips come one at a time, when the textbook says" {
-  preset = each(Preset.handle, Preset.wing_nut, Preset.phone, Preset.crank)
+  preset = each(Preset.handle, Preset.wing_nut, Preset.frame, Preset.crank)
   var flight = thrown(preset.build(), each(Throw {}, Throw { rpm: 150, miss: 1 }))
   interval = textbook_interval(flight)
   for flips in 1..=50 {
@@ -75,7 +75,7 @@ test "fifty flips come one at a time, when the textbook says" {
 }
 
 test "a spin about a stable axis never flips, even if it's badly aimed" {
-  var flight = thrown(Preset.phone.build(), Throw { rank: each(Rank.least, Rank.most), miss: 30 })
+  var flight = thrown(Preset.frame.build(), Throw { rank: each(Rank.least, Rank.most), miss: 30 })
   fly(edit flight, 30)
   expect flight.flips.count == 0
 }
