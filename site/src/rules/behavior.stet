@@ -9,7 +9,10 @@ const slight_wobble = 3.0
 // A spin counts as flat once it leans by fewer degrees than this.
 const slight_lean = 1.0
 
-pub type Behavior = resting | flipping | wobbling | steady | draining | settled
+// If the best alignment is this close to lining up, the size of a step decides whether it does.
+const too_close_to_call = 0.002
+
+pub type Behavior = resting | flipping | teetering | wobbling | steady | draining | settled
 
 pub fn Behavior.of(motion: Flight) -> Behavior {
   if motion.momentum == geometry.zero { return :resting }
@@ -17,7 +20,12 @@ pub fn Behavior.of(motion: Flight) -> Behavior {
     return if is_flat(motion) { :settled } else { :draining }
   }
 
-  if will_flip(motion) { return :flipping }
+  if motion.axes.resistances.has_unstable_axis() {
+    to_spare = best_alignment(motion) - lined_up
+    if to_spare > too_close_to_call { return :flipping }
+    if to_spare > -too_close_to_call { return :teetering }
+  }
+
   if widest_wobble(motion) < slight_wobble { :steady } else { :wobbling }
 }
 
@@ -44,10 +52,8 @@ fn widest_wobble(motion: Flight) -> F64 {
 }
 
 // The middle axis swings equally far each way, so it flips if it ever lines up.
-fn will_flip(motion: Flight) -> Bool {
-  if not motion.axes.resistances.has_unstable_axis() { return false }
+fn best_alignment(motion: Flight) -> F64 {
   (easy, middle, hard, own) = eases(motion)
   outer = if own > middle { easy } else { hard }
-  best_alignment_squared = (outer - own) / (outer - middle)
-  best_alignment_squared > lined_up * lined_up
+  ((outer - own) / (outer - middle)).abs().sqrt()
 }
