@@ -78,3 +78,13 @@ test "a cut takes the whole branch, and can be undone and redone" {
   click_each(tab, ["Redo", "Jack", "Undo"])
   expect shown(tab, ".mass") == "270 g in all"
 }
+
+test "the largest tool flies, and takes no more rods" {
+  set_time_limit(120s)
+  rows = "u3" + "l3".repeat(10) + "f3" + "r3".repeat(10) + "u3" + "l3".repeat(10)
+  tab = arrive("/?tool=3r3r3r3r3r3{rows}f3r3")
+  wait(2s)
+  expect shown(tab, ".caption strong") == "Flipping by itself"
+  tab.click("Build your own")
+  expect shown(tab, ".rods, .mass") == "40 of 40 used | 8,600 g in all" and tab.is_disabled("Down")
+}
