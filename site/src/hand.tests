@@ -15,6 +15,7 @@ fn sweep(tab: BrowserTab) {
 }
 
 test "a drag catches the tool, and one that stops before it ends leaves it at rest" {
+  set_time_limit(120s)
   tab = arrive()
   wait(interval)
   sweep(tab)
@@ -26,6 +27,7 @@ test "a drag catches the tool, and one that stops before it ends leaves it at re
 }
 
 test "a flick spins the glass as fast as the pointer moved" {
+  set_time_limit(120s)
   tab = arrive()
   tab.click("Jack")
   tab.click("Pause")

@@ -53,3 +53,29 @@ test "on the still ball, the spin leaves the near end of B and comes back" {
     wait(interval - 200ms)
   }
 }
+
+// The path crosses (-0.222, 0.379) when the spin is 45° from B.
+test "the spin leaves a yellow path on the ball, which a new throw wipes" {
+  tab = arrive()
+  wait(interval * 2)
+  for is_traced in [true, false] {
+    colors = [-0.232, -0.222, -0.212].map(x => on_ball(tab, ".still", x, 0.379))
+    expect colors.any(((red, _, blue)) => red > blue + 20) == is_traced
+    tab.click("Spin about C")
+    wait(400ms)
+  }
+}
+
+test "the antenna is drawn only while it's on" {
+  set_time_limit(120s)
+  tab = arrive("/?tool=")
+  for is_on in [true, false] {
+    tab.click("Floppy antenna")
+    wait(400ms)
+
+    // The tool is one bare joint, so the antenna has to cross a ring around the center.
+    angles = List.filled_by(180, step => (F64(step) * 2.0).to_radians())
+    ring = angles.map(angle => on_ball(tab, ".scene", 0.3 * angle.cos(), 0.3 * angle.sin()))
+    expect ring.any(((red, green, blue)) => red > 230 and green < 190 and blue < 130) == is_on
+  }
+}

@@ -27,3 +27,9 @@ test "only the last half minute is kept" {
 test "slow flips still have an interval" {
   expect (logged(Throw { rpm: 10 }, 80.0).interval() else 0.0).is_near(7.0 * 3.452, 0.05)
 }
+
+// Halfway through a flip, the spin about C is √(A(B - A) / C(C - B)) of that about A.
+test "the trace follows the spin, and not the momentum" {
+  halfway = logged(Throw {}, 1.726).samples.last() else panic("nothing was logged")
+  expect (halfway.spin.z / halfway.spin.x).abs().is_near(0.338, 0.003)
+}
