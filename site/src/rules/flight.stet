@@ -17,15 +17,23 @@ pub type Flight {
   pub readonly axes: Axes,
   pub readonly attitude: Turn,
   pub readonly momentum: Vector,
-  pub readonly flips: Flips = Flips {},
+  pub readonly flips: Flips = Flips(),
   pub readonly seconds: F64 = 0.0,
   pub readonly has_antenna: Bool = false,
 }
   // A tool with a tie has no unstable axis to reverse.
   claim @axes.resistances.has_unstable_axis() or @flips.count == 0
+  // Once it's in flight, nothing changes its momentum or takes back a flip.
+  claim every method {
+    identical(@momentum, old @momentum)
+      and identical(@axes, old @axes)
+      and @flips.count >= old @flips.count
+  }
 
 pub fn Flight.new(axes: Axes, attitude: Turn, momentum: Vector) -> Flight {
   claim result.flips.count == 0 and identical(result.momentum, momentum)
+  claim identical(result.axes, axes) and identical(result.attitude, attitude)
+  claim result.has_shown_counter([])
 
   var flight = Flight { axes, attitude, momentum }
   flight.watch_for_flip()
@@ -41,8 +49,7 @@ pub fn Flight.set_antenna(edit self, is_on: Bool) {
 
 // Lets a moment pass, with nothing touching the tool.
 pub fn Flight.step(edit self) {
-  claim identical(@momentum, old @momentum) and identical(@axes, old @axes)
-  claim if @axes.resistances.has_unstable_axis() { @flips == (old @flips).after(@alignment()) }
+  claim @has_shown_counter(old @flips.seen)
 
   @tumble()
   if @has_antenna { @drain() }
@@ -51,7 +58,17 @@ pub fn Flight.step(edit self) {
 }
 
 fn Flight.watch_for_flip(edit self) {
-  if @axes.resistances.has_unstable_axis() { @flips = @flips.after(@alignment()) }
+  if @axes.resistances.has_unstable_axis() { @flips.watch(@alignment()) }
+}
+
+// Whether all that the counter has seen since `earlier` is the unstable axis, as it points now.
+spec fn Flight.has_shown_counter(self, earlier: [F64]) -> Bool {
+  every rank: Rank {
+    if @axes.resistances.role(rank) == :unstable {
+      cosine = @own_momentum().normalize_or_zero().dot(@axes.direction(rank))
+      identical(@flips.seen, earlier + [cosine])
+    }
+  }
 }
 
 // The motion is split into three turns that can each be made exactly. One is the turn of a ball

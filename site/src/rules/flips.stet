@@ -18,13 +18,32 @@ pub fn pointing(alignment: F64) -> Pointing? {
   none
 }
 
-// `last` is the way that the axis pointed when it was last lined up.
-pub data Flips { count: Int = 0, last: Pointing? = none }
+// `last` is the way that the axis pointed when it was last lined up. `seen` is every alignment that
+// the counter has been shown. Only proofs read it, so it takes no memory.
+pub type Flips { pub readonly count: Int, last: Pointing?, pub readonly seen: ProofOnly<List<F64>> }
+  // Each reversal has been counted once, and nothing else has.
+  claim @count == reversals(@seen.filter_map(pointing))
+  claim @last == @seen.filter_map(pointing).last()
 
-pub fn Flips.after(self, alignment: F64) -> Flips {
-  now = pointing(alignment) else return self
-  has_reversed = @last is not none and @last != now
-  Flips { count: if has_reversed { @count + 1 } else { @count }, last: now }
+pub fn Flips.new() -> Flips {
+  claim result.count == 0 and result.seen.is_empty()
+
+  Flips { count: 0, last: none, seen: proof_only([]) }
+}
+
+pub fn Flips.watch(edit self, alignment: F64) {
+  claim identical(@seen, old @seen + [alignment])
+
+  // The count never falls or jumps, and stands still while the axis is sideways.
+  claim old @count <= @count <= old @count + 1
+  claim if alignment.abs() < 0.7 { @count == old @count }
+
+  if pointing(alignment) is some(now) {
+    if @last is not none and @last != now { @count += 1 }
+    @last = now
+  }
+
+  @seen = proof_only(@seen + [alignment])
 }
 
 // How many times one entry differs from the one before it.
@@ -32,16 +51,4 @@ spec fn reversals(ends: [Pointing]) -> Int {
   if ends.size < 2 { return 0 }
   last = ends.size - 1
   reversals(ends[..last]) + (if ends[last] != ends[last - 1] { 1 } else { 0 })
-}
-
-// Whether a counter is right, given every alignment that it has been shown.
-spec fn is_right(flips: Flips, history: [F64]) -> Bool {
-  ends = history.filter_map(pointing)
-  flips.count == reversals(ends) and flips.last == ends.last()
-}
-
-// A new counter is right, and stays right whatever it's shown next.
-pub proof fn counts_each_reversal_once(flips: Flips, history: [F64], next: F64) {
-  claim is_right(Flips {}, [])
-  claim if is_right(flips, history) { is_right(flips.after(next), history + [next]) }
 }

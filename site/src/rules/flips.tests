@@ -1,6 +1,6 @@
 fn count(alignments: [F64]) -> Int {
-  var flips = Flips {}
-  for alignment in alignments { flips = flips.after(alignment) }
+  var flips = Flips()
+  for alignment in alignments { flips.watch(alignment) }
   flips.count
 }
 

@@ -39,7 +39,11 @@ pub fn Resistances.role(self, rank: Rank) -> Role {
   }
 }
 
-pub fn Resistances.has_unstable_axis(self) -> Bool { @role(:middle) == :unstable }
+pub fn Resistances.has_unstable_axis(self) -> Bool {
+  claim result == (@least < @middle < @most)
+
+  @role(:middle) == :unstable
+}
 
 // A viewer sees either one unstable axis or a tie. They never see both, or a tie of one.
 pub proof fn marks_agree(resistances: Resistances) {
