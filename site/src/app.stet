@@ -1,11 +1,32 @@
 import widgets/toasts
+import ./hand
 import ./keys
 import ./orbit
-import ./views/controls { Playback }
+import ./rules/flight { Flight }
+import ./sharing
+import ./views/axis_list { AxisList }
+import ./views/builder { Builder }
+import ./views/controls { Playback, ThrowSettings, Toolbox }
 import ./views/instruments { FlipChart, StillBall }
 import ./views/panel { Panel }
 import ./views/readouts { Caption, Counter }
 import ./views/stage { Stage }
+
+// A flight keeps its momentum and its flips, so it takes a new one to change them. These are all
+// the ways to touch the tool. No other control, task or picture may start a flight.
+claim never uses Flight.new except [
+  orbit.first_throw,
+  sharing.open_link,
+  orbit.set_mode,
+  keys.obey,
+  hand.move,
+  hand.lift,
+  hand.cancel,
+  AxisList,
+  ThrowSettings,
+  Toolbox,
+  Builder,
+]
 
 view Page() {
   <main class="dark" on.keydown={keys.press(event)}>

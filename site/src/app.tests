@@ -1,5 +1,5 @@
 import test_tabs { css, open_blank_tab, wait }
-import ./visitor { arrive, flip_count, interval, shown }
+import ./visitor { arrive, click_each, flip_count, interval, shown }
 
 with test_tabs
 
@@ -99,4 +99,20 @@ test "no run of clicks makes the page panic" {
   tab = arrive()
   tab.click(each("Spin it", "Build your own"))
   tab.run_random_steps(40)
+}
+
+test "a control that doesn't touch the tool leaves its momentum and its flips alone" {
+  set_time_limit(120s)
+  tab = arrive()
+  wait(interval)
+  click_each(tab, ["Pause", "¼×", "4×", "1×", "Floppy antenna", "Floppy antenna", "Play"])
+  click_each(tab, ["Spin it", "Copy a link to this tool", "Keys"])
+  for key in ["p", "x", "ctrl+z", "p"] { tab.press(key) }
+  tab.right_click(css(".scene"))
+  tab.resize(900, 700)
+  tab.hide()
+  tab.show()
+  expect shown(tab, ".counter strong, .momentum, .energy") == "1 | 22.98 g·m²/s | 84.2 mJ"
+  wait(interval)
+  expect shown(tab, ".counter strong, .counter small") == "2 | 3.45 s apart"
 }

@@ -17,12 +17,18 @@ pub fn press(event: PointerEvent) {
 }
 
 pub fn move(event: PointerEvent) {
+  claim orbit.is_held or identical(orbit.motion, old orbit.motion)
+
   motion = @pointers.move(event) else return
   @flick.add(motion, event.time_stamp)
   orbit.turn_in_hand(rolled(event, motion.dx, motion.dy))
 }
 
 pub fn lift(event: PointerEvent) {
+  claim if old orbit.mode == :spinning and not old orbit.is_held {
+    identical(orbit.motion, old orbit.motion)
+  }
+
   is_click = @pointers.lift(event)
   if is_click and orbit.mode == :building { choose(event) }
   if @pointers.count() > 0 { return }
@@ -33,6 +39,8 @@ pub fn lift(event: PointerEvent) {
 }
 
 pub fn cancel(event: PointerEvent) {
+  claim if not old orbit.is_held { identical(orbit.motion, old orbit.motion) }
+
   @pointers.cancel(event)
   if @pointers.count() == 0 { orbit.let_go(geometry.zero) }
 }

@@ -25,7 +25,12 @@ var listener = shortcuts.Listener()
 pub live commands = spins + (if orbit.mode == :building { on_bench } else { in_flight })
 
 pub fn press(event: KeyEvent) {
-  shortcut = @listener.press(event, @commands) else return
+  if @listener.press(event, @commands) is some(shortcut) { obey(shortcut) }
+}
+
+fn obey(shortcut: Shortcut) {
+  claim if shortcut == :pause { identical(orbit.motion, old orbit.motion) }
+
   match shortcut {
     :spin(rank) => orbit.spin_about(rank)
     :pause => orbit.toggle_pause()

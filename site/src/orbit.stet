@@ -27,14 +27,23 @@ const on_bench = turn_by(vector(0.4, 0.0, 0.0)).times(turn_by(vector(0.0, -0.55,
 pub var mode = Mode.spinning
 pub var shown = Model.of(Preset.handle.build())
 pub var aim = Throw {}
-pub var motion = throws.aimed(@shown.axes, @aim)
+pub var motion = first_throw(@shown)
 pub var book = Logbook()
 pub var antenna = Whip {}
 pub var pace = Pace.normal
 pub var is_paused = window.match_media("(prefers-reduced-motion: reduce)").matches
 pub var is_held = false
 
+// What's flying is the tool that's shown, and the chart numbers the same flips as the counter.
+tested claim @motion.axes == @shown.axes
+tested claim (@book.flips.last()?.number else 0) == @motion.flips.count
+
+fn first_throw(first: Model) -> Flight { throws.aimed(first.axes, Throw {}) }
+
 pub fn load(built: Tool) {
+  claim identical(@shown.tool, built)
+  claim starts_afresh(@motion, @shown)
+
   @shown = Model.of(built)
   match @mode {
     :spinning => spin_about(:middle)
@@ -43,6 +52,12 @@ pub fn load(built: Tool) {
 }
 
 pub fn set_mode(new_mode: Mode) {
+  claim if new_mode == old @mode {
+    identical(@motion, old @motion)
+  } else {
+    starts_afresh(@motion, @shown)
+  }
+
   if new_mode == @mode { return }
   @mode = new_mode
   match new_mode {
@@ -51,9 +66,17 @@ pub fn set_mode(new_mode: Mode) {
   }
 }
 
-pub fn spin_about(rank: Rank) { throw(Throw { ..@aim, rank }) }
+pub fn spin_about(rank: Rank) {
+  claim @aim.rank == rank and identical(@shown, old @shown)
+  claim starts_afresh(@motion, @shown)
+
+  throw(Throw { ..@aim, rank })
+}
 
 pub fn throw(new_aim: Throw) {
+  claim @aim == new_aim and identical(@shown, old @shown)
+  claim starts_afresh(@motion, @shown)
+
   @mode = :spinning
   @aim = new_aim
   launch(throws.aimed(@shown.axes, new_aim))
@@ -61,16 +84,28 @@ pub fn throw(new_aim: Throw) {
 
 // Stops the tool, and turns it about a line in the cabin.
 pub fn turn_in_hand(turn: Vector) {
+  claim starts_afresh(@motion, @shown) and @motion.momentum == geometry.zero
+
   launch(throws.at_rest(@shown.axes, turn_by(turn).times(@motion.attitude)))
   @is_held = true
 }
 
 pub fn let_go(spin: Vector) {
+  claim identical(@motion, old @motion) or (old @is_held and starts_afresh(@motion, @shown))
+
   if @is_held and @mode == :spinning { launch(throws.flicked(@shown.axes, @motion.attitude, spin)) }
   @is_held = false
 }
 
+spec fn starts_afresh(launched: Flight, thrown: Model) -> Bool {
+  identical(launched.axes, thrown.axes) and launched.flips.count == 0
+}
+
 fn launch(new_motion: Flight) {
+  claim identical(@motion.axes, new_motion.axes) and identical(@motion.flips, new_motion.flips)
+  claim identical(@motion.momentum, new_motion.momentum)
+  claim identical(@shown, old @shown) and @aim == old @aim
+
   has_antenna = @motion.has_antenna
   @motion = new_motion
   @motion.set_antenna(has_antenna)
@@ -79,11 +114,24 @@ fn launch(new_motion: Flight) {
   @is_paused = false
 }
 
-pub fn set_antenna(is_on: Bool) { @motion.set_antenna(is_on) }
+pub fn set_antenna(is_on: Bool) {
+  claim identical(@motion.momentum, old @motion.momentum)
+  claim identical(@motion.flips, old @motion.flips) and @motion.has_antenna == is_on
 
-pub fn set_pace(new_pace: Pace) { @pace = new_pace }
+  @motion.set_antenna(is_on)
+}
 
-pub fn toggle_pause() { @is_paused = not @is_paused }
+pub fn set_pace(new_pace: Pace) {
+  claim identical(@motion, old @motion)
+
+  @pace = new_pace
+}
+
+pub fn toggle_pause() {
+  claim identical(@motion, old @motion)
+
+  @is_paused = not @is_paused
+}
 
 // Every step is the same length, so the motion doesn't depend on the screen's frame rate.
 task pass_time {
@@ -98,10 +146,17 @@ task pass_time {
     owed_seconds += min(now - last_frame, 250.0) / 1000.0 * @pace.factor
     last_frame = now
     while owed_seconds >= step_seconds {
-      @motion.step()
-      @antenna.step(@motion.own_spin())
-      @book.note(@motion)
+      step()
       owed_seconds -= step_seconds
     }
   }
+}
+
+fn step() {
+  claim identical(@motion.momentum, old @motion.momentum)
+  claim @motion.has_shown_counter(old @motion.flips.seen)
+
+  @motion.step()
+  @antenna.step(@motion.own_spin())
+  @book.note(@motion)
 }

@@ -62,7 +62,7 @@ fn Flight.watch_for_flip(edit self) {
 }
 
 // Whether all that the counter has seen since `earlier` is the unstable axis, as it points now.
-spec fn Flight.has_shown_counter(self, earlier: [F64]) -> Bool {
+pub spec fn Flight.has_shown_counter(self, earlier: [F64]) -> Bool {
   every rank: Rank {
     if @axes.resistances.role(rank) == :unstable {
       cosine = @own_momentum().normalize_or_zero().dot(@axes.direction(rank))

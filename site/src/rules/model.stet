@@ -7,6 +7,8 @@ import ./tool { Tool }
 pub data Model { tool: Tool, inertia: Inertia, axes: Axes, radius: F64 }
 
 pub fn Model.of(built: Tool) -> Model {
+  claim identical(result.tool, built)
+
   spread = Inertia.of(built)
   reaches = built.joints.map(joint => spread.place(joint.cell).length() + 1.3 * joint.bolt.radius)
   radius = reaches.max() else panic("a tool has at least one joint")

@@ -19,6 +19,8 @@ pub data Throw { rank: Rank = :middle, rpm: Rpm = 70, miss: Miss = 2 }
 const line_of_throw = vector(0.94, 0.2, 0.28).normalize_or_zero()
 
 pub fn aimed(axes: Axes, throw: Throw) -> Flight {
+  claim identical(result.axes, axes) and result.flips.count == 0
+
   stray = axes.direction(strays_toward(throw.rank, axes.resistances))
   angle = F64(throw.miss).to_radians()
   heading = axes.direction(throw.rank).scale(angle.cos()) + stray.scale(angle.sin())
@@ -38,11 +40,19 @@ fn strays_toward(rank: Rank, resistances: Resistances) -> Rank {
 
 // Lets the tool go as it lies. `spin` is in the cabin's frame, and is held to the top speed.
 pub fn flicked(axes: Axes, attitude: Turn, spin: Vector) -> Flight {
+  claim identical(result.axes, axes) and identical(result.attitude, attitude)
+  claim result.flips.count == 0
+
   speed = min(spin.length(), radians_a_second(max_rpm))
   own_spin = attitude.inverse().rotate(spin.normalize_or_zero().scale(speed))
   Flight(axes, attitude, attitude.rotate(axes.momentum_for(own_spin)))
 }
 
-pub fn at_rest(axes: Axes, attitude: Turn) -> Flight { Flight(axes, attitude, geometry.zero) }
+pub fn at_rest(axes: Axes, attitude: Turn) -> Flight {
+  claim identical(result.axes, axes) and identical(result.attitude, attitude)
+  claim result.flips.count == 0 and result.momentum == geometry.zero
+
+  Flight(axes, attitude, geometry.zero)
+}
 
 fn radians_a_second(rpm: Int) -> F64 { F64(rpm) * tau / 60.0 }
