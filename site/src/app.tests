@@ -36,6 +36,18 @@ test "ties are shown as ties, and never flip" {
   expect flip_count(tab) == "0"
 }
 
+test "a tie that lies across the grid is shown on the right two axes, with one figure" {
+  (spelling, roles, first_tied) = each(
+    ("r3lu3df3", "Tied | Tied | Stable", 0),
+    ("ru3dluf3bdfr3lbl3rd3ub3", "Stable | Tied | Tied", 1),
+  )
+  tab = arrive("/?tool={spelling}")
+  figures = tab.texts(css(".figure"))
+  expect shown(tab, ".role") == roles and figures[0] != figures[2]
+  expect figures[first_tied] == figures[first_tied + 1]
+  expect tab.is_visible("With a tie there's no unstable axis to watch.")
+}
+
 test "a new throw starts the count again, and a stable axis adds nothing to it" {
   tab = arrive()
   wait(4s)

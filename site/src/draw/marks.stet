@@ -18,7 +18,11 @@ table color_for(role: Role, rank: Rank) -> Literal {
   :stable   | _      => "#6fe3a5"
 }
 
-pub fn color(axes: Axes, rank: Rank) -> Literal { color_for(axes.resistances.role(rank), rank) }
+pub fn color(axes: Axes, rank: Rank) -> Literal {
+  claim (result == unstable_color) == (axes.resistances.role(rank) == :unstable)
+
+  color_for(axes.resistances.role(rank), rank)
+}
 
 // Each axis runs right across the ball, and the unstable one is dashed.
 pub fn wires(axes: Axes, radius: F64) -> List<Solid> {

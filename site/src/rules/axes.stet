@@ -3,7 +3,7 @@ import extra/space
 import ./geometry { Vector, vector }
 import ./inertia { Inertia }
 import ./ranking { Rank, Resistances }
-import ./tensor { Tie }
+import ./tensor { Tensor, Tie }
 
 type Matrix = space.Mat3<F64>
 
@@ -14,6 +14,8 @@ const sweeps = 10
 pub data Axes { least: Vector, middle: Vector, most: Vector, resistances: Resistances }
 
 pub fn Axes.of(spread: Inertia) -> Axes {
+  claim result.shows_ties_of(spread.tensor)
+
   matrix = as_matrix(spread)
   found = eigenvectors(matrix).sorted_by(axis => resistance(matrix, axis))
   values = found.map(axis => resistance(matrix, axis))
@@ -22,6 +24,17 @@ pub fn Axes.of(spread: Inertia) -> Axes {
     middle: found[1],
     most: found[0].cross(found[1]),
     resistances: with_tie(values[0], values[1], values[2], spread.tensor.tie()),
+  }
+}
+
+// Whether the axes' roles are the right ones for a tensor's exact eigenvalues.
+pub spec fn Axes.shows_ties_of(self, exact: Tensor) -> Bool {
+  roles = (@resistances.role(:least), @resistances.role(:middle), @resistances.role(:most))
+  match exact.polynomial().tie() {
+    :no_tie => roles is (:stable, :unstable, :stable)
+    :lower_two => roles is (:tied, :tied, :stable)
+    :upper_two => roles is (:stable, :tied, :tied)
+    :three_way => roles is (:tied, :tied, :tied)
   }
 }
 
@@ -83,17 +96,16 @@ fn eigenvectors(matrix: Matrix) -> [Vector; 3] {
 // Rounding could split a tie or make one up, so the exact test has the last word.
 fn with_tie(least: F64, middle: F64, most: F64, tie: Tie) -> Resistances {
   require 0.5 <= least <= middle <= most <= 1e9
-  claim (tie == :no_tie) == (result.least < result.middle < result.most)
-  claim (tie == :three_way) == (result.least == result.most)
+  claim (result.least == result.middle) == (tie is :lower_two | :three_way)
+  claim (result.middle == result.most) == (tie is :upper_two | :three_way)
+  claim if tie == :no_tie and least < middle < most {
+    result == Resistances { least, middle, most }
+  }
 
   match tie {
     :three_way => Resistances { least: middle, middle, most: middle }
-    :two_way if middle - least < most - middle => Resistances {
-      least,
-      middle: least,
-      most: kept_above(most, least),
-    }
-    :two_way => {
+    :lower_two => Resistances { least, middle: least, most: kept_above(most, least) }
+    :upper_two => {
       top = kept_above(most, least)
       Resistances { least, middle: top, most: top }
     }

@@ -1,11 +1,9 @@
 import ./presets { Preset }
 import ./ranking { Role }
-import ./recipe
-import ./samples { Addition, lump }
+import ./samples { Addition, lump, momentum_of_parts, spelled }
+import ./tool { Tool }
 
-fn axes_for(spelling: Str) -> Axes {
-  Axes.of(Inertia.of(recipe.build(spelling) else panic("the recipe was refused")))
-}
+fn axes_for(spelling: Str) -> Axes { Axes.of(Inertia.of(spelled(spelling))) }
 
 fn roles(spelling: Str) -> List<Role> {
   Rank.all.map(rank => axes_for(spelling).resistances.role(rank))
@@ -31,6 +29,7 @@ expect roles("") == [:tied, :tied, :tied]
 
 // A tripod's tie lies across the grid, where floats alone would miss it.
 expect roles("r3lu3df3") == [:tied, :tied, :stable]
+expect roles("ru3dluf3bdfr3lbl3rd3ub3") == [:stable, :tied, :tied]
 
 test "the heaviest and widest tools don't overflow" {
   corner = "r3u3f3".repeat(5) + "l3".repeat(5) + "rrrrr" + "bdl".repeat(5)
@@ -38,14 +37,31 @@ test "the heaviest and widest tools don't overflow" {
   expect roles("3{corner}{opposite}") == [:stable, :unstable, :stable]
 }
 
-test "a spin about a natural axis has its momentum along that axis" (additions: List<Addition>) {
-  spread = Inertia.of(lump(additions))
-  found = Axes.of(spread)
+fn expect_true_axes(built: Tool) {
+  found = Axes.of(Inertia.of(built))
   expect found.least.dot(found.middle).abs() < 1e-12
+  expect found.least.cross(found.middle).dot(found.most).is_near(1.0, 1e-12)
   for rank in Rank.all {
     axis = found.direction(rank)
-    error = as_matrix(spread).apply(axis) - axis.scale(found.resistances.about(rank))
+    error = momentum_of_parts(built, axis) - axis.scale(found.resistances.about(rank))
     expect axis.length().is_near(1.0, 1e-12)
     expect error.length() < 1e-12 * found.resistances.most
+  }
+}
+
+test "a spin about a natural axis has its momentum along that axis" (additions: List<Addition>) {
+  expect_true_axes(lump(additions))
+}
+
+// Generated tools seldom tie, but small ones often do, and in every direction.
+test "hundreds of small tools have true axes" {
+  set_time_limit(120s)
+  steps = ["l", "r", "u", "d", "f", "b"].flat_map(way => ["{way}", "{way}3"])
+  for second in steps {
+    for third in steps {
+      for start in ["r", "r3", "3r", "3r3", "u3dr3", "u3df3br3"] {
+        expect_true_axes(spelled("{start}{second}{third}"))
+      }
+    }
   }
 }

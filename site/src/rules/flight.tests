@@ -2,7 +2,7 @@ import math { pi, tau }
 import ./geometry { no_turn, vector }
 import ./inertia { Inertia }
 import ./presets { Preset }
-import ./samples { Addition, lump }
+import ./samples { Addition, lump, momentum_of_parts }
 import ./throws { Throw }
 import ./tool { Tool }
 
@@ -15,20 +15,8 @@ fn fly(edit flight: Flight, seconds: Int) {
 // Measures the momentum as a camera would, from how far each rod and bolt moves in one step. It
 // uses neither the tensor, the axes nor the momentum that the flight keeps.
 fn filmed_momentum(built: Tool, before: Turn, after: Turn) -> Vector {
-  spread = Inertia.of(built)
   spin = before.inverse().times(after).to_rotation_vector().scale(1.0 / step_seconds)
-  var total = geometry.zero
-  for joint in built.joints {
-    end = spread.place(joint.cell)
-    total += end.cross(spin.cross(end)).scale(F64(joint.bolt.grams))
-    total += spin.scale(F64(joint.bolt.resistance))
-    start = spread.place(joint.from else continue)
-    (middle, along) = (start.mix(end, 0.5), (end - start).normalize_or_zero())
-    total += middle.cross(spin.cross(middle)).scale(10.0)
-    total += spin.scale(30.0) - along.scale(29.0 * along.dot(spin))
-  }
-
-  before.slerp(after, 0.5).rotate(total)
+  before.slerp(after, 0.5).rotate(momentum_of_parts(built, spin))
 }
 
 test "the parts of any tool keep the momentum and energy of the throw" (

@@ -4,7 +4,15 @@ import ./inertia { Inertia }
 import ./tool { Tool }
 
 // `radius` is that of the smallest ball about the center of mass that holds the tool, in cm.
-pub data Model { tool: Tool, inertia: Inertia, axes: Axes, radius: F64 }
+pub type Model {
+  pub readonly tool: Tool,
+  pub readonly inertia: Inertia,
+  pub readonly axes: Axes,
+  pub readonly radius: F64,
+}
+  // The roles that the page shows come from the tool's own rods and bolts, with nothing rounded.
+  claim @inertia.is_exact_for(@tool)
+  claim @axes.shows_ties_of(@inertia.tensor)
 
 pub fn Model.of(built: Tool) -> Model {
   claim identical(result.tool, built)

@@ -22,7 +22,14 @@ fn weighted(values: [Int; 3], a: [Int; 3], b: [Int; 3]) -> Int {
 test "ties are told from near misses, however the axes lie" (x: i8, y: i8, z: i8) {
   for pattern in 0..27 {
     values = [500 + pattern % 3, 500 + pattern / 3 % 3, 500 + pattern / 9]
-    expected = [Tie.three_way, Tie.two_way, Tie.no_tie][Set.of(values).size - 1]
+    sorted = values.sorted()
+    expected: Tie = match (sorted[0] == sorted[1], sorted[1] == sorted[2]) {
+      (true, true) => :three_way
+      (true, false) => :lower_two
+      (false, true) => :upper_two
+      (false, false) => :no_tie
+    }
+
     expect turned(values, 7, x / 4, y / 4, z / 4).tie() == expected
   }
 }
