@@ -56,6 +56,28 @@ test "a new throw starts the count again, and a stable axis adds nothing to it" 
   expect flip_count(tab) == "0"
 }
 
+// At 70 rpm and 2° off, a spin has 7.330 times the axis's resistance, to within 0.1%.
+test "each button and key throws about the axis that it names" {
+  (label, key, momentum) = each(
+    ("Spin about A", "a", "18.32 g·m²/s"),
+    ("Spin about B", "b", "22.98 g·m²/s"),
+    ("Spin about C", "c", "41.08 g·m²/s"),
+  )
+  tab = arrive()
+  tab.click(label)
+  expect shown(tab, ".momentum") == momentum
+  tab.click("H-frame")
+  tab.click("T-handle")
+  tab.press(key)
+  expect shown(tab, ".momentum") == momentum
+}
+
+test "a slender tool that's thrown about B goes end over end, and doesn't spin about its length" {
+  tab = arrive("/?tool=uuu")
+  tab.click("Spin about B")
+  expect shown(tab, ".caption strong, .wobble") == "Spinning steadily | 2°"
+}
+
 test "twice the speed gives twice the flips" {
   tab = arrive()
   tab.type("Speed", "140")

@@ -58,12 +58,12 @@ test "untouched, the momentum and the energy hold through a flip" {
   }
 }
 
-// The wheel's resistances are 31,868.9 and 62,494, and the wobble is atan(1.961 tan 30°) - 30°.
+// The wheel's resistances are 31,868.9 and 62,494, and the wobble is 30° - atan(tan 30° / 1.961).
 test "a badly thrown wheel wobbles" {
   tab = arrive()
   tab.click("Wheel")
   tab.click("Spin about C")
   tab.type("Aim off by", "30")
   wait(1s)
-  expect shown(tab, ".caption strong") == "Wobbling" and shown(tab, ".wobble") == "19°"
+  expect shown(tab, ".caption strong") == "Wobbling" and shown(tab, ".wobble") == "14°"
 }

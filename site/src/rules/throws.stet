@@ -10,7 +10,7 @@ pub const max_rpm = 150
 
 pub type Rpm = Int where 10 <= it <= max_rpm
 
-// How many degrees a throw misses its axis by. No real throw is perfect.
+// How many degrees a throw misses its axis by, in spin or momentum. No real throw is perfect.
 pub type Miss = Int where 1 <= it <= 30
 
 pub data Throw { rank: Rank = :middle, rpm: Rpm = 70, miss: Miss = 2 }
@@ -21,16 +21,30 @@ const line_of_throw = vector(0.94, 0.2, 0.28).normalize_or_zero()
 pub fn aimed(axes: Axes, throw: Throw) -> Flight {
   claim identical(result.axes, axes) and result.flips.count == 0
 
-  stray = axes.direction(strays_toward(throw.rank, axes.resistances))
-  angle = F64(throw.miss).to_radians()
-  heading = axes.direction(throw.rank).scale(angle.cos()) + stray.scale(angle.sin())
+  heading = heading_for(axes, throw)
   strength = radians_a_second(throw.rpm) / axes.spin_for(heading).length()
   attitude = space.Quat.rotation_between(heading, line_of_throw) else panic("neither is zero")
   Flight(axes, attitude, line_of_throw.scale(strength))
 }
 
+// The momentum's direction, in the tool's own frame. The spin leans further than the momentum
+// toward an easier axis, and less far toward a harder one. The miss is given to whichever leans
+// further.
+fn heading_for(axes: Axes, throw: Throw) -> Vector {
+  stray = strays_toward(throw.rank, axes.resistances)
+  angle = F64(throw.miss).to_radians()
+  off_axis =
+    axes.direction(throw.rank).scale(angle.cos()) + axes.direction(stray).scale(angle.sin())
+  if axes.resistances.about(stray) >= axes.resistances.about(throw.rank) { return off_axis }
+  axes.momentum_for(off_axis).normalize_or_zero()
+}
+
 // A throw strays toward an axis with another resistance, since a tied one would be no miss at all.
 fn strays_toward(rank: Rank, resistances: Resistances) -> Rank {
+  claim result != rank
+  claim resistances.about(result) != resistances.about(rank)
+    or resistances.least == resistances.most
+
   match rank {
     :least => if resistances.least < resistances.middle { :middle } else { :most }
     :middle => if resistances.middle < resistances.most { :most } else { :least }

@@ -1,0 +1,54 @@
+import ./geometry { degrees_between }
+import ./model { Model }
+import ./presets { Preset }
+import ./samples { Addition, lump, spelled }
+import ./tool { Tool }
+
+// How far the spin and the momentum are from the axis that was thrown about, in degrees.
+fn misses(motion: Flight, rank: Rank) -> (F64, F64) {
+  axis = motion.axes.direction(rank)
+  (degrees_between(motion.own_spin(), axis), degrees_between(motion.own_momentum(), axis))
+}
+
+fn expect_true_aim(built: Tool, throw: Throw) {
+  motion = aimed(Model.of(built).axes, throw)
+  (spin, momentum) = misses(motion, throw.rank)
+  expect max(spin, momentum).is_near(F64(throw.miss), 1e-6)
+  expect (motion.own_spin().length() * 60.0 / tau).is_near(F64(throw.rpm), 1e-6)
+}
+
+test "any tool spins about the axis that it's thrown about, at the speed that was set" (
+  additions: List<Addition>,
+  throw: Throw,
+) {
+  expect_true_aim(lump(additions), throw)
+}
+
+// Such a tool turns so easily about its length that a little momentum there can swamp the spin.
+test "a slender tool spins about the axis that it's thrown about" {
+  built = spelled(each("uuu", "uuuuudddddddddd", "uuuuur"))
+  expect_true_aim(built, Throw { rank: each(Rank.all), miss: each(1, 2, 30) })
+}
+
+test "a throw about a stable axis never strays further than it missed by" (
+  additions: List<Addition>,
+  throw: Throw,
+) {
+  set_time_limit(120s)
+  axes = Model.of(lump(additions)).axes
+  for rank in Rank.all.filter(rank => axes.resistances.role(rank) == :stable) {
+    var motion = aimed(axes, Throw { ..throw, rank })
+    while motion.seconds < 2.0 {
+      motion.step()
+      (spin, momentum) = misses(motion, rank)
+      expect max(spin, momentum) < F64(throw.miss) * 1.001
+    }
+  }
+}
+
+test "a throw about an unstable axis turns it right around" {
+  built = each(Preset.wing_nut.build(), spelled("uuuuur"), spelled("3ruf3"), spelled("r3lu3df2"))
+  var motion = aimed(Model.of(built).axes, Throw { rpm: 150, miss: each(1, 30) })
+  while motion.flips.count == 0 and motion.seconds < 60.0 { motion.step() }
+  expect motion.flips.count == 1 and misses(motion, :middle).1 > 135.0
+}
