@@ -1,11 +1,9 @@
 // These tests read the canvases back.
 import test_tabs { BrowserTab, css, wait }
-import ./visitor { arrive, interval }
+import ./visitor { arrive, chalk, interval, on_ball, pink }
 
 with test_tabs
 
-const pink = (255, 107, 129)
-const chalk = (238, 243, 251)
 const night = (7, 11, 20)
 
 // The color of the chart at a time and an alignment.
@@ -13,14 +11,6 @@ fn charted(tab: BrowserTab, seconds: F64, alignment: F64) -> (Int, Int, Int) {
   box = tab.bounding_box(css(".chart"))
   x = 64.0 + (box.width - 80.0) * seconds / 30.0
   color = tab.color_at(css(".chart"), x, 4.0 + (box.height - 26.0) * (1.0 - alignment) / 2.0)
-  (color.r, color.g, color.b)
-}
-
-// The color at a point that's measured from a ball's center, in radii, with y going up.
-fn on_ball(tab: BrowserTab, canvas: Str, x: F64, y: F64) -> (Int, Int, Int) {
-  box = tab.bounding_box(css(canvas))
-  radius = min(box.width, box.height) * (if canvas == ".scene" { 0.37 } else { 0.44 })
-  color = tab.color_at(css(canvas), box.width / 2.0 + x * radius, box.height / 2.0 - y * radius)
   (color.r, color.g, color.b)
 }
 

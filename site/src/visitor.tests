@@ -4,6 +4,9 @@ import test_tabs { BrowserTab, css, open_tab }
 // By the textbook's formula, the first throw leaves the T-handle fully reversed this often.
 pub const interval = 3452ms
 
+pub const pink = (255, 107, 129)
+pub const chalk = (238, 243, 251)
+
 pub fn arrive(address: Str = "/") -> BrowserTab {
   tab = open_tab(address)
   tab.resize(1400, 900)
@@ -17,4 +20,12 @@ pub fn flip_count(tab: BrowserTab) -> Text { shown(tab, ".counter strong") }
 
 pub fn click_each(tab: BrowserTab, labels: [Str]) {
   for label in labels { tab.click(label) }
+}
+
+// The color at a point that's measured from a ball's center, in radii, with y going up.
+pub fn on_ball(tab: BrowserTab, canvas: Str, x: F64, y: F64) -> (Int, Int, Int) {
+  box = tab.bounding_box(css(canvas))
+  radius = min(box.width, box.height) * (if canvas == ".scene" { 0.37 } else { 0.44 })
+  color = tab.color_at(css(canvas), box.width / 2.0 + x * radius, box.height / 2.0 - y * radius)
+  (color.r, color.g, color.b)
 }
