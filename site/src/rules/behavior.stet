@@ -30,8 +30,16 @@ pub fn Behavior.of(motion: Flight) -> Behavior {
 }
 
 fn is_flat(motion: Flight) -> Bool {
-  share = motion.flat_momentum().length() / motion.momentum.length()
-  share > slight_lean.to_radians().cos() and widest_wobble(motion) < slight_wobble
+  widest_lean(motion) < slight_lean and widest_wobble(motion) < slight_wobble
+}
+
+// How far from flat the momentum leans, in degrees. That swells and shrinks too, and is widest
+// toward the axis with the next most resistance.
+fn widest_lean(motion: Flight) -> F64 {
+  (easy, middle, hard, own) = eases(motion)
+  if easy == hard { return 0.0 }
+  next = if middle > hard { middle } else { easy }
+  ((own - hard) / (next - hard)).clamp(0.0, 1.0).sqrt().asin().to_degrees()
 }
 
 // The angle between the spin and the momentum, in degrees.

@@ -91,16 +91,22 @@ fn Flight.turn_extra(edit self, rank: Rank, seconds: F64) {
 // A flexing antenna turns energy into heat, and can't change the momentum. So it eases the tool
 // toward the spin that carries that momentum with the least energy.
 fn Flight.drain(edit self) {
-  lean = @flat_momentum().normalize_or_zero().cross(@own_momentum().normalize_or_zero())
+  // A perfect spin about another axis has no flat part yet, and could tip either way.
+  flat = @flat_momentum().normalize() else @axes.most
+  lean = flat.cross(@own_momentum().normalize_or_zero())
 
-  // It works as hard as it can until the lean is down to 30°, and then eases off.
-  effort = min(2.0 * lean.length(), 1.0)
+  // It works as hard as it can until the spin is within 30° of flat, and then eases off. A slender
+  // tool's spin is still far from flat when its momentum is nearly there.
+  effort = min(2.0 * flat.cross(@own_spin().normalize_or_zero()).length(), 1.0)
   speed = effort * antenna_share * @momentum.length() / @axes.resistances.most
-  @attitude = @attitude.times(turn_by(lean.normalize_or_zero().scale(speed * step_seconds)))
+
+  // A step that went past flat would add a wobble of its own.
+  angle = min(speed * step_seconds, lean.length())
+  @attitude = @attitude.times(turn_by(lean.normalize_or_zero().scale(angle)))
 }
 
 // The part of the momentum that's about the axis of most resistance, or any that ties with it.
-pub fn Flight.flat_momentum(self) -> Vector {
+fn Flight.flat_momentum(self) -> Vector {
   resistances = @axes.resistances
   @axes.stretch(@own_momentum(), rank => if resistances.about(rank) == resistances.most {
     1.0

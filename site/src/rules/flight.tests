@@ -1,9 +1,10 @@
 import math { pi, tau }
-import ./geometry { no_turn, vector }
+import ./behavior { Behavior }
+import ./geometry { degrees_between, no_turn, vector }
 import ./inertia { Inertia }
 import ./presets { Preset }
-import ./samples { Addition, lump, momentum_of_parts }
-import ./throws { Throw }
+import ./samples { Addition, lump, momentum_of_parts, spelled }
+import ./throws { Miss, Throw }
 import ./tool { Tool }
 
 fn thrown(built: Tool, throw: Throw) -> Flight { throws.aimed(Axes.of(Inertia.of(built)), throw) }
@@ -107,4 +108,69 @@ test "an antenna brings every ready-made tool to a flat spin" {
   fly(edit flight, 400)
   flat_energy = flight.momentum.length_squared() / (2.0 * flight.axes.resistances.most)
   expect flight.energy().is_near(flat_energy, 1e-4 * flat_energy)
+}
+
+// A tool can only tip over as fast as its momentum allows, so its own clock is the time that one
+// turn of its final twirl takes.
+fn expect_to_settle(start: Flight) {
+  var flight = copy start
+  flight.set_antenna(true)
+  (momentum, most) = (flight.momentum.length(), flight.axes.resistances.most)
+  while Behavior.of(flight) != :settled {
+    expect flight.seconds < 40.0 * tau * most / momentum
+    fly(edit flight, 1)
+  }
+
+  // It's as flat and steady as the page says, and stays so.
+  flips = flight.flips.count
+  for _ in 0..480 {
+    flight.step()
+    expect Behavior.of(flight) == :settled
+    expect degrees_between(flight.flat_momentum(), flight.own_momentum()) < 1.0
+    expect degrees_between(flight.own_spin(), flight.own_momentum()) < 3.0
+    expect flight.energy() < 1.003 * momentum * momentum / (2.0 * most)
+  }
+
+  expect flight.flips.count == flips
+}
+
+test "any throw of any tool settles within forty turns of its final twirl" (
+  additions: List<Addition>,
+  rank: Rank,
+  miss: Miss,
+) {
+  set_time_limit(120s)
+  expect_to_settle(thrown(lump(additions), Throw { rank, rpm: 150, miss }))
+}
+
+test "so does any flick" (additions: List<Addition>, x: i8, y: i8, z: i8) {
+  set_time_limit(120s)
+  spin = vector(F64(x), F64(y), F64(z) + 0.5).scale(100.0)
+  expect_to_settle(throws.flicked(Axes.of(Inertia.of(lump(additions))), no_turn, spin))
+}
+
+test "so does a slender tool that's spun about its length" {
+  set_time_limit(5m)
+
+  // The second is the slenderest tool. The third nearly ties, and took the most turns of any tried.
+  (spelling, rpm) = each(("uuu", 70), ("uuuuudddddddddd", 150), ("uuuuu3dddddddddd3uuuuurlf", 150))
+  expect_to_settle(thrown(spelled(spelling), Throw { rank: :least, rpm }))
+}
+
+test "so does a perfect spin about any axis" {
+  axes = Axes.of(Inertia.of(Preset.handle.build()))
+  expect_to_settle(throws.flicked(axes, no_turn, axes.direction(each(Rank.all)).scale(9.0)))
+}
+
+// This one's lean dips under 1° and swells again, before it's under for good.
+test "a tool isn't called settled too soon" {
+  expect_to_settle(thrown(spelled("l3rd1"), Throw { rank: :least, rpm: 150, miss: 1 }))
+}
+
+// Here a whole step's drain would carry the tool past flat, and further out on the other side.
+test "the slenderest tool stays settled at the top speed" {
+  var flight = thrown(spelled("uuuuudddddddddd"), Throw { rank: :most, rpm: 150, miss: 30 })
+  flight.set_antenna(true)
+  fly(edit flight, 1)
+  expect degrees_between(flight.own_spin(), flight.own_momentum()) < 1e-6
 }
