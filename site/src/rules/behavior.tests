@@ -1,12 +1,12 @@
-import ./geometry { no_turn, vector }
+import ./geometry { Vector, no_turn, vector }
 import ./model { Model }
 import ./presets { Preset }
 import ./throws
 
-test "the word for a flick foretells what it does" (x: i8, y: i8, z: i8) {
-  set_time_limit(120s)
-  spin = vector(F64(x), F64(y), F64(z) + 0.5).normalize_or_zero().scale(15.0)
-  var motion = throws.flicked(Model.of(Preset.crank.build()).axes, no_turn, spin)
+const crank = Model.of(Preset.crank.build()).axes
+
+fn expect_word_to_hold(spin: Vector) {
+  var motion = throws.flicked(crank, no_turn, spin.normalize_or_zero().scale(15.0))
   word = Behavior.of(motion)
   var widest = 0.0, best = 0.0
   while motion.seconds < 10.0 {
@@ -24,9 +24,29 @@ test "the word for a flick foretells what it does" (x: i8, y: i8, z: i8) {
   expect widest_wobble(motion).is_near(widest, 0.05)
 }
 
+test "the word for a flick foretells what it does" (x: i8, y: i8, z: i8) {
+  set_time_limit(120s)
+  expect_word_to_hold(vector(F64(x), F64(y), F64(z) + 0.5))
+}
+
+// A flick at random is almost never on the brink. This one starts at the top of its swing, where
+// B's alignment is within 0.005 of lining up, so it's about as often on the brink as not.
+test "so does the word for a swing that nearly lines up, or only just does" (
+  nudge: i8,
+  is_around_least: Bool,
+) {
+  set_time_limit(120s)
+  best = 0.7071 + F64(nudge) / 128.0 * 0.005
+  outer = if is_around_least { crank.least } else { crank.most }
+  spin = crank.spin_for(crank.middle.scale(best) + outer.scale((1.0 - best * best).sqrt()))
+  is_on_brink = Behavior.of(throws.flicked(crank, no_turn, spin)) == :teetering
+  expect is_on_brink == (-51 <= nudge <= 51)
+  expect_word_to_hold(spin)
+}
+
 test "a swing that only grazes 45° is said to be on the brink throughout" {
   spin = vector(-16.0, 82.0, -22.5).normalize_or_zero().scale(15.0)
-  var motion = throws.flicked(Model.of(Preset.crank.build()).axes, no_turn, spin)
+  var motion = throws.flicked(crank, no_turn, spin)
   while motion.seconds < 10.0 {
     expect Behavior.of(motion) == :teetering
     motion.step()

@@ -63,6 +63,35 @@ test "fifty flips come one at a time, when the textbook says" {
   }
 }
 
+// This watches the axis from the cabin, in degrees, and shares no code with the counter.
+test "any flick of any tool keeps its momentum, and counts the reversals that a viewer sees" (
+  additions: List<Addition>,
+  x: i8,
+  y: i8,
+  z: i8,
+) {
+  set_time_limit(120s)
+  built = lump(additions)
+  axes = Axes.of(Inertia.of(built))
+  start =
+    throws.flicked(axes, turn_by(vector(0.3, 1.0, -0.5)), vector(F64(x), F64(y), F64(z) + 0.5))
+  var flight = copy start, ends = List<Bool>()
+  while flight.seconds < 5.0 {
+    degrees = degrees_between(flight.attitude.rotate(axes.middle), start.momentum)
+    is_lined_up = min(degrees, 180.0 - degrees) < 0.7071.acos().to_degrees()
+    if is_lined_up and ends.last() != (degrees < 90.0) { ends.push(degrees < 90.0) }
+    reversals = if axes.resistances.has_unstable_axis() { max(ends.size - 1, 0) } else { 0 }
+    expect flight.flips.count == reversals
+    flight.step()
+  }
+
+  before = flight.attitude
+  flight.step()
+  error = filmed_momentum(built, before, flight.attitude) - start.momentum
+  expect error.length() < 0.001 * start.momentum.length()
+  expect flight.energy().is_near(start.energy(), 0.001 * start.energy())
+}
+
 test "a spin about a stable axis never flips, even if it's badly aimed" {
   var flight = thrown(Preset.frame.build(), Throw { rank: each(Rank.least, Rank.most), miss: 30 })
   fly(edit flight, 30)
