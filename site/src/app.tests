@@ -99,7 +99,7 @@ test "time can be stopped, hurried and slowed" {
   expect flip_count(tab) == "5"
 }
 
-test "keys pause, throw and undo" {
+test "keys pause, throw, undo and redo" {
   tab = arrive()
   tab.press("p")
   expect shown(tab, ".caption strong") == "Paused"
@@ -109,6 +109,8 @@ test "keys pause, throw and undo" {
   tab.click("Down")
   tab.press("ctrl+z")
   expect shown(tab, ".rods") == "7 of 40 used"
+  tab.press("ctrl+shift+z")
+  expect shown(tab, ".rods") == "8 of 40 used"
   tab.press("b")
   expect shown(tab, ".caption strong") == "Flipping by itself"
 }

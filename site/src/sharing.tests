@@ -28,3 +28,14 @@ test "my tool outlasts a ready-made one, a change that's undone and a friend's l
   expect shown(tab, ".mass") == "590 g in all"
   expect shown(tab, ".toolbox [aria-pressed=true]") == "My tool"
 }
+
+test "an undo can't erase the tool that another tab has saved since" {
+  (first, second) = (arrive(), arrive())
+  click_each(first, ["Build your own", "200 g"])
+  expect not first.is_disabled("Undo")
+  click_each(second, ["Build your own", "Start over", "50 g"])
+  wait(200ms)
+  expect first.is_disabled("Undo")
+  first.click("My tool")
+  expect shown(first, ".mass") == "50 g in all"
+}

@@ -10,9 +10,10 @@ import ./rules/tool { Bolt, Tool }
 // `mine` is the recipe of the last tool that the viewer worked on.
 data Version { tool: Tool, selected: Cell, mine: Text }
 
-// This is always one of the tool's joints.
 pub var selected = Cell {}
 pub var history = undo.History<Version>.new()
+
+tested claim orbit.shown.tool.has(@selected)
 
 // Undo mustn't erase what another tab has saved.
 live saved = storage.slot("my-tool", Text(), on.outside_change: @history.clear())

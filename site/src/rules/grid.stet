@@ -17,12 +17,21 @@ pub table Direction | label: Str | x: Int | y: Int | z: Int {
 }
 
 pub fn are_neighbors(a: Cell, b: Cell) -> Bool {
+  claim result == any way: Direction {
+    b.x - a.x == way.x and b.y - a.y == way.y and b.z - a.z == way.z
+  }
+
   (a.x - b.x).abs() + (a.y - b.y).abs() + (a.z - b.z).abs() == 1
 }
 
 // The next cell, or none at the edge of the grid.
 pub fn Cell.toward(self, direction: Direction) -> Cell? {
   claim if result is some(next) { are_neighbors(self, next) }
+  spec x = @x + direction.x
+  spec y = @y + direction.y
+  spec z = @z + direction.z
+  claim (result is none) == (x.abs() > 5 or y.abs() > 5 or z.abs() > 5)
+  claim if result is some(next) { next.x == x and next.y == y and next.z == z }
 
   Cell {
     x: try Coordinate.of(@x + direction.x),

@@ -17,6 +17,9 @@ pub data Joint { cell: Cell, from: Cell? = none, bolt: Bolt = :bare }
 
 pub type Tool { pub readonly joints: List<Joint> }
   claim 1 <= @joints.size <= max_rods + 1
+  // A recipe starts from the first joint, which is in the middle of the grid and hangs from
+  // nothing.
+  claim @joints[0].cell == Cell {} and @joints[0].from is none
   // No two joints are in the same place.
   claim every later in 0..@joints.size {
     every earlier in 0..later { @joints[earlier].cell != @joints[later].cell }
@@ -52,6 +55,9 @@ fn Tool.can_join(self, from: Cell, to: Cell) -> Bool {
 
 // Returns false, and changes nothing, if the rod can't go there.
 pub fn Tool.add_rod(edit self, from: Cell, to: Cell) -> ignorable Bool {
+  spec cells = old @joints.map(joint => joint.cell)
+  claim result
+    == (cells.size <= 40 and are_neighbors(from, to) and cells.has(from) and not cells.has(to))
   claim if result { @joints == old @joints + [Joint { cell: to, from }] }
   claim if not result { identical(self, old self) }
 
@@ -61,6 +67,11 @@ pub fn Tool.add_rod(edit self, from: Cell, to: Cell) -> ignorable Bool {
 }
 
 pub fn Tool.set_bolt(edit self, cell: Cell, bolt: Bolt) {
+  claim @joints.size == old @joints.size
+  claim every i, was in old @joints {
+    @joints[i] == if was.cell == cell { Joint { ..was, bolt } } else { was }
+  }
+
   index = @joints.find_where(joint => joint.cell == cell) else return
   @joints[index].bolt = bolt
 }

@@ -1,4 +1,5 @@
 import ./presets { Preset }
+import ./samples { Addition, lump }
 
 test "a rod needs a joint to start from and an empty cell beside it" {
   var built = Tool()
@@ -15,6 +16,18 @@ test "removing a joint takes its branch, and leaves the other bolts" {
   rest = Preset.handle.build().without(Cell { y: 1 })
   expect rest.joints.map(joint => joint.cell.x) == [0, -1, -2, 1, 2]
   expect rest.joints.map(joint => joint.bolt.grams) == [5, 5, 100, 5, 100]
+}
+
+fn hangs_from(built: Tool, joint: Joint, cut: Cell) -> Bool {
+  holder = built.joint_at(joint.from else return false) else panic("a rod starts at a joint")
+  joint.cell == cut or hangs_from(built, holder, cut)
+}
+
+test "a cut takes just what hangs from it, in any tool" (additions: List<Addition>, index: u8) {
+  built = lump(additions)
+  cut = built.joints[Int(index) % built.joints.size].cell
+  expect built.without(cut).joints
+    == built.joints.filter(joint => not hangs_from(built, joint, cut))
 }
 
 test "the first joint can't be removed" {
