@@ -11,9 +11,10 @@ pub proof fn names_the_equal_roots(a: Int, b: Int, c: Int) {
 
   (low, high) = (b - a, c - b)
   gaps = low * high * (low + high)
-  prove cubic.spread() == size(low, -high)
   prove cubic.discriminant() == size(gaps, 0)
   prove (gaps == 0) == (low == 0 or high == 0)
+
+  // Once one gap has closed, the sign of the skew says which.
   prove if low == 0 { cubic.skew() == 2 * high * high * high }
   prove if high == 0 { cubic.skew() == -2 * low * low * low }
   cube_is_positive(low)
@@ -35,9 +36,6 @@ spec fn size(a: Int, b: Int) -> Int {
 
 proof fn spread_is_zero(t: Tensor) {
   claim (t.polynomial().spread() == 0) == every part in own_parts(t) { part == 0 }
-
-  prove t.polynomial().spread()
-    == size(t.xx - t.zz, t.yy - t.zz) + 3 * (size(t.xy, 0) + size(t.xz, 0) + size(t.yz, 0))
 }
 
 // The discriminant measures the area between a matrix's lopsidedness and that of its square.
@@ -48,18 +46,8 @@ proof fn discriminant_is_zero(t: Tensor) {
     every j in 0..i { a[i] * b[j] == a[j] * b[i] }
   }
 
-  dots_follow_polynomial(t)
   area_is_discriminant(t.polynomial(), dot(a, a), dot(a, b), dot(b, b))
   area_is_zero(a, b)
-}
-
-proof fn dots_follow_polynomial(t: Tensor) {
-  claim are_dots(
-    t.polynomial(),
-    dot(own_parts(t), own_parts(t)),
-    dot(own_parts(t), square_parts(t)),
-    dot(square_parts(t), square_parts(t)),
-  )
 }
 
 spec fn are_dots(cubic: Polynomial, aa: Int, ab: Int, bb: Int) -> Bool {
@@ -91,6 +79,8 @@ proof fn area_is_zero(a: [Int], b: [Int]) {
     == 3 * size(m10, 0) + 12 * mixed + 36 * off_diagonal
 }
 
+// A dot product of two lopsidednesses, weighted so that it doesn't depend on how the tool is
+// turned.
 spec fn dot(a: [Int], b: [Int]) -> Int {
   require a.size == 5, b.size == 5
 
