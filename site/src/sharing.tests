@@ -1,4 +1,4 @@
-import test_tabs { wait }
+import test_tabs { open_blank_tab, wait }
 import ./visitor { arrive, click_each, shown }
 
 with test_tabs
@@ -17,6 +17,21 @@ test "a broken link says so, and shows the T-handle" {
   wait(200ms)
   expect tab.is_visible("That link's tool couldn't be built, so here's the T-handle.")
   expect shown(tab, ".toolbox [aria-pressed=true]") == "T-handle"
+}
+
+test "a link waits to be started if the viewer asks for less motion" {
+  tab = open_blank_tab()
+  tab.set_reduced_motion(true)
+  tab.visit("/?tool=r3lu3df2")
+  expect shown(tab, ".caption strong") == "Paused"
+  tab.click("Build your own")
+  expect shown(tab, ".mass") == "535 g in all"
+}
+
+test "a link opens with nothing to undo" {
+  tab = arrive("/?tool=u3d")
+  tab.click("Build your own")
+  expect tab.is_disabled("Undo")
 }
 
 test "my tool outlasts a ready-made one, a change that's undone and a friend's link" {
