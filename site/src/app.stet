@@ -16,7 +16,6 @@ import ./views/stage { Stage }
 // the ways to touch the tool. No other control, task or picture may start a flight.
 claim never uses Flight.new except [
   orbit.first_throw,
-  sharing.open_link,
   orbit.set_mode,
   keys.obey,
   hand.move,
