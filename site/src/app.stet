@@ -3,7 +3,6 @@ import ./hand
 import ./keys
 import ./orbit
 import ./rules/flight { Flight }
-import ./sharing
 import ./views/axis_list { AxisList }
 import ./views/builder { Builder }
 import ./views/controls { Playback, ThrowSettings, Toolbox }

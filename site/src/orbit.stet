@@ -4,11 +4,11 @@ import ./rules/flight { Flight, step_seconds }
 import ./rules/geometry { Vector, turn_by, vector }
 import ./rules/logbook { Logbook }
 import ./rules/model { Model }
-import ./rules/presets { Preset }
+import ./rules/ranking { Rank }
 import ./rules/throws { Throw }
 import ./rules/tool { Tool }
 import ./rules/whip { Whip }
-import ./rules/ranking { Rank }
+import ./sharing
 
 pub table Pace | label: Str | factor: F64 {
   slow         | "¼×"       | 0.25
@@ -25,7 +25,7 @@ pub table Mode | label: Str {
 const on_bench = turn_by(vector(0.4, 0.0, 0.0)).times(turn_by(vector(0.0, -0.55, 0.0)))
 
 pub var mode = Mode.spinning
-pub var shown = Model.of(Preset.handle.build())
+pub var shown = Model.of(sharing.opening_tool())
 pub var aim = Throw {}
 pub var motion = first_throw(@shown)
 pub var book = Logbook()

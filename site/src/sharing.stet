@@ -3,8 +3,9 @@ import browser
 import router
 import widgets/toasts
 import ./orbit
+import ./rules/presets { Preset }
 import ./rules/recipe
-import ./workshop
+import ./rules/tool { Tool }
 
 pub action copy_link() {
   skip if running
@@ -18,11 +19,13 @@ pub action copy_link() {
   }
 }
 
-task open_link {
-  spelling = router.query("tool") else return
-  if recipe.build(spelling) is some(built) {
-    workshop.load(built)
-  } else {
+// The page opens on the link's tool, if it has one.
+pub fn opening_tool() -> Tool {
+  recipe.build(router.query("tool") else Preset.handle.spelling) else Preset.handle.build()
+}
+
+task report_broken_link {
+  if router.query("tool") is some(spelling) and recipe.build(spelling) is none {
     toasts.show("That link's tool couldn't be built, so here's the T-handle.", kind: :warning)
   }
 }
