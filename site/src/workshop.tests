@@ -79,6 +79,16 @@ test "a cut takes the whole branch, and can be undone and redone" {
   expect shown(tab, ".mass") == "270 g in all"
 }
 
+// These rods go on in another order than their recipe lists them in.
+test "choosing the tool that's already shown leaves what can be redone" {
+  tab = empty_bench()
+  click_each(tab, ["Up", "Next joint", "Left", "Next joint", "Next joint", "Right", "Up"])
+  click_each(tab, ["Undo", "My tool"])
+  expect not tab.is_disabled("Redo")
+  tab.click("Redo")
+  expect shown(tab, ".rods") == "4 of 40 used"
+}
+
 test "the largest tool flies, and takes no more rods" {
   set_time_limit(120s)
   rows = "u3" + "l3".repeat(10) + "f3" + "r3".repeat(10) + "u3" + "l3".repeat(10)
