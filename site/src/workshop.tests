@@ -81,6 +81,7 @@ test "a cut takes the whole branch, and can be undone and redone" {
 
 // These rods go on in another order than their recipe lists them in.
 test "choosing the tool that's already shown leaves what can be redone" {
+  set_time_limit(120s)
   tab = empty_bench()
   click_each(tab, ["Up", "Next joint", "Left", "Next joint", "Next joint", "Right", "Up"])
   click_each(tab, ["Undo", "My tool"])

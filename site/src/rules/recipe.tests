@@ -15,4 +15,5 @@ test "any tool can be rebuilt from its recipe" (additions: List<Addition>) {
   original = lump(additions)
   rebuilt = build(spell(original)) else panic("the recipe was refused")
   expect Set.of(rebuilt.joints) == Set.of(original.joints)
+  expect rebuilt == original
 }

@@ -30,6 +30,29 @@ test "a cut takes just what hangs from it, in any tool" (additions: List<Additio
     == built.joints.filter(joint => not hangs_from(built, joint, cut))
 }
 
+// Builds the tool again, taking its latest rods first wherever they have a joint to start from.
+fn in_another_order(built: Tool) -> Tool {
+  var again = Tool()
+  for _ in built.joints {
+    for joint in reverse built.joints {
+      if joint.from is some(from) { again.add_rod(from, joint.cell) }
+      again.set_bolt(joint.cell, joint.bolt)
+    }
+  }
+
+  again
+}
+
+test "tools are equal just when they have the same rods and bolts, in any order" (
+  additions: List<Addition>,
+  more: List<Addition>,
+) {
+  (built, grown) = (lump(additions), lump(additions + more[..min(more.size, 2)]))
+  is_same = Set.of(built.joints) == Set.of(grown.joints)
+  expect in_another_order(built) == built
+  expect (in_another_order(built) == grown) == is_same and (grown == built) == is_same
+}
+
 test "the first joint can't be removed" {
   built = Preset.wing_nut.build()
   expect built.without(Cell {}) == built
