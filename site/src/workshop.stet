@@ -20,12 +20,12 @@ live saved = storage.slot("my-tool", Text(), on.outside_change: @history.clear()
 live current = Version { tool: orbit.shown.tool, selected: @selected, mine: @saved.value }
 
 pub live mine = if @saved.value.is_empty() { none } else { recipe.build(@saved.value) }
-pub live is_showing_mine = @mine is not none and recipe.spell(@current.tool) == @saved.value
+pub live is_showing_mine = @mine == @current.tool
 
 pub fn select(cell: Cell) { @selected = cell }
 
 pub fn select_next() {
-  joints = @current.tool.joints
+  joints = @current.tool.joints()
   index = joints.find_where(joint => joint.cell == @selected) else panic("a joint is selected")
   @selected = joints[(index + 1) % joints.size].cell
 }

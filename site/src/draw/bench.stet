@@ -44,7 +44,7 @@ pub fn choice_at(click: Spot, eye: Camera, shown: Model, selected: Cell) -> Choi
 }
 
 fn joints(eye: Camera, shown: Model) -> List<Target> {
-  shown.tool.joints.map(joint => {
+  shown.tool.joints().map(joint => {
     spot = eye.spot(shown.inertia.place(joint.cell))
     Target { choice: :joint(joint.cell), spot, radius: 1.3 * joint.bolt.radius * spot.scale }
   })

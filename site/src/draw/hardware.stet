@@ -21,7 +21,7 @@ pub type Solid =
   | wire(from: Vector, to: Vector, color: Text, pixels: F64)
 
 pub fn solids(shown: Model) -> List<Solid> {
-  joints = shown.tool.joints
+  joints = shown.tool.joints()
   joints.map(joint => head(shown, joint)) + joints.filter_map(joint => shaft(shown, joint))
 }
 

@@ -22,7 +22,7 @@ pub data Inertia { grams: Int, center: Vector, tensor: Tensor }
 pub fn Inertia.of(built: Tool) -> Inertia {
   claim result.is_exact_for(built)
 
-  pieces = built.joints.map(bolt_at) + built.joints.filter_map(rod_to)
+  pieces = built.joints().map(bolt_at) + built.joints().filter_map(rod_to)
   grams = pieces.sum(piece => piece.grams)
   moment = vector(F64(leverage(pieces, 0)), F64(leverage(pieces, 1)), F64(leverage(pieces, 2)))
   tensor = Tensor {
@@ -94,7 +94,7 @@ fn entry(pieces: [Piece], row: Int, column: Int) -> Int {
 
 // Whether this is what the textbook's definition gives for a tool's bolts and rods.
 pub spec fn Inertia.is_exact_for(self, built: Tool) -> Bool {
-  pieces = built.joints.map(bolt_at) + built.joints.filter_map(rod_to)
+  pieces = built.joints().map(bolt_at) + built.joints().filter_map(rod_to)
   0 < @grams
     and @grams == mass(pieces)
     and @grams * @tensor.xx == textbook_entry(pieces, 0, 0)

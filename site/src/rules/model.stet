@@ -18,7 +18,7 @@ pub fn Model.of(built: Tool) -> Model {
   claim identical(result.tool, built)
 
   spread = Inertia.of(built)
-  reaches = built.joints.map(joint => spread.place(joint.cell).length() + 1.3 * joint.bolt.radius)
+  reaches = built.joints().map(joint => spread.place(joint.cell).length() + 1.3 * joint.bolt.radius)
   radius = reaches.max() else panic("a tool has at least one joint")
   Model { tool: built, inertia: spread, axes: Axes.of(spread), radius }
 }

@@ -43,7 +43,7 @@ pub fn spell(built: Tool) -> Text { spell_branch(built, Cell {}) }
 fn spell_branch(built: Tool, here: Cell) -> Text {
   var recipe = ""
   if built.joint_at(here) is some(joint) and joint.bolt != :bare { recipe.add("{Int(joint.bolt)}") }
-  for next in built.joints.filter(joint => joint.from == here) {
+  for next in built.joints().filter(joint => joint.from == here) {
     recipe.add("{step(here, next.cell)}{spell_branch(built, next.cell)}{step(next.cell, here)}")
   }
 

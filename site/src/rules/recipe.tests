@@ -14,6 +14,6 @@ test "a recipe may use forty rods and no more" {
 test "any tool can be rebuilt from its recipe" (additions: List<Addition>) {
   original = lump(additions)
   rebuilt = build(spell(original)) else panic("the recipe was refused")
-  expect Set.of(rebuilt.joints) == Set.of(original.joints)
+  expect Set.of(rebuilt.joints()) == Set.of(original.joints())
   expect rebuilt == original
 }

@@ -10,7 +10,7 @@ pub data Addition { joint: u8, direction: Direction, bolt: Bolt }
 pub fn lump(additions: [Addition]) -> Tool {
   var built = Tool()
   for addition in additions {
-    from = built.joints[Int(addition.joint) % built.joints.size].cell
+    from = built.joints()[Int(addition.joint) % built.joints().size].cell
     to = from.toward(addition.direction) else continue
     built.add_rod(from, to)
     built.set_bolt(to, addition.bolt)
@@ -27,7 +27,7 @@ pub fn spelled(spelling: Str) -> Tool {
 pub fn momentum_of_parts(built: Tool, spin: Vector) -> Vector {
   spread = Inertia.of(built)
   var total = geometry.zero
-  for joint in built.joints {
+  for joint in built.joints() {
     end = spread.place(joint.cell)
     total += end.cross(spin.cross(end)).scale(F64(joint.bolt.grams))
     total += spin.scale(F64(joint.bolt.resistance))

@@ -15,7 +15,7 @@ pub table Bolt | label: Str | grams: Int | resistance: Int | radius: F64 {
 // `from` is the other end of the rod that holds this joint. Only the first joint has none.
 pub data Joint { cell: Cell, from: Cell? = none, bolt: Bolt = :bare }
 
-pub type Tool { pub readonly joints: List<Joint> }
+pub type Tool { joints: List<Joint> }
   claim 1 <= @joints.size <= max_rods + 1
   // A recipe starts from the first joint, which is in the middle of the grid and hangs from
   // nothing.
@@ -29,11 +29,21 @@ pub type Tool { pub readonly joints: List<Joint> }
     any earlier in 0..later { is_held_by(@joints[later], @joints[earlier].cell) }
   }
 
+// The order in which the rods went on makes no difference to a tool.
+Tool is Equal {
+  fn equals(self, other: Tool) -> Bool {
+    @joints.size == other.joints.size and @joints.all(joint => other.joints.has(joint))
+  }
+}
+
 spec fn is_held_by(joint: Joint, cell: Cell) -> Bool {
   joint.from == cell and are_neighbors(cell, joint.cell)
 }
 
 pub fn Tool.new() -> Tool { Tool { joints: [Joint { cell: Cell {} }] } }
+
+// Each joint comes after the one that holds it.
+pub fn Tool.joints(self) -> [Joint] { @joints }
 
 pub fn Tool.rod_count(self) -> Int { @joints.size - 1 }
 

@@ -23,7 +23,7 @@ pub fn Whip.step(edit self, own_spin: Vector) {
 
 // Evenly spaced points from the antenna's foot, on the innermost joint, to its tip.
 pub fn Whip.curve(self, shown: Model) -> List<Vector> {
-  places = shown.tool.joints.map(joint => shown.inertia.place(joint.cell))
+  places = shown.tool.joints().map(joint => shown.inertia.place(joint.cell))
   foot = places.min_by(place => place.length()) else panic("a tool has at least one joint")
   length = max(shown.radius - foot.length(), 7.0)
   var points: List<Vector> = [foot]
