@@ -1,0 +1,24 @@
+import test_tabs { wait }
+import ./visitor { arrive, shown }
+
+with test_tabs
+
+const heaviest =
+  "3{"r3u3f3".repeat(5)}{"l3".repeat(5)}rrrrr{"bdl".repeat(5)}{"l3d3b3".repeat(5)}{"u3".repeat(5)}"
+
+// A bare joint's resistance is 1 g·cm², and 70 rpm is 7.330 radians a second.
+test "the lightest tool's gauges don't read zero while it spins" {
+  tab = arrive("/?tool=")
+  expect shown(tab, ".momentum, .energy") == "7.330 g·cm²/s | 2.69 µJ"
+}
+
+// B's resistance is 1.0127 kg·m², and 150 rpm is 15.708 radians a second.
+test "the heaviest tool's gauges hold still while nothing touches it" {
+  set_time_limit(120s)
+  tab = arrive("/?tool={heaviest}")
+  tab.type("Speed", "150")
+  for _ in 0..6 {
+    expect shown(tab, ".momentum, .energy") == "15.91 kg·m²/s | 125 J"
+    wait(200ms)
+  }
+}
