@@ -1,6 +1,7 @@
 // The figures that follow a flight.
 import ../orbit
 import ../rules/behavior { Behavior }
+import ../rules/gauges
 
 pub view Counter() {
   live count = orbit.motion.flips.count
@@ -38,18 +39,18 @@ pub view Caption() {
   <p class="caption" role="status"><strong>{@words.0}</strong><span>{@words.1}</span></p>
 }
 
-// The rules work in grams and centimeters, which make for long numbers.
 pub view Gauges() {
-  live momentum = orbit.motion.momentum.length() / 10_000.0
-  live millijoules = orbit.motion.energy() / 10_000.0
+  live momentum = gauges.momentum(orbit.motion)
+  live energy = gauges.energy(orbit.motion)
   live wobble = behavior.wobble(orbit.motion)
 
   <dl class="gauges">
     <div>
-      <dt>"Momentum"</dt><dd class="momentum">"{@momentum.to_fixed(2)} "<small>"g·m²/s"</small></dd>
+      <dt>"Momentum"</dt>
+      <dd class="momentum">"{@momentum.figure} "<small>{@momentum.unit}</small></dd>
     </div>
     <div>
-      <dt>"Energy"</dt><dd class="energy">"{@millijoules.to_fixed(1)} "<small>"mJ"</small></dd>
+      <dt>"Energy"</dt><dd class="energy">"{@energy.figure} "<small>{@energy.unit}</small></dd>
     </div>
     <div><dt>"Wobble"</dt><dd class="wobble">"{@wobble.to_fixed(0)}°"</dd></div>
   </dl>
