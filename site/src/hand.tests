@@ -50,7 +50,7 @@ test "a flick spins the glass as fast as the pointer moved" {
 
   // The jack's resistance is 1.5375 g·m² about any line.
   spin = 1000.0 / (0.37 * tab.bounding_box(css(".scene")).height)
-  expect shown(tab, ".momentum") == "{(1.5375 * spin).to_fixed(2)} g·m²/s"
+  expect shown(tab, ".momentum") == "{(1.5375 * spin).to_fixed(3)} g·m²/s"
   expect shown(tab, ".caption strong") == "Spinning steadily" and tab.is_visible("Pause")
 }
 
