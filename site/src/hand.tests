@@ -181,3 +181,16 @@ test "a badly thrown wheel wobbles" {
   wait(1s)
   expect shown(tab, ".caption strong") == "Wobbling" and shown(tab, ".wobble") == "14°"
 }
+
+test "a keyboard can stop the tool, and flick it" {
+  tab = arrive()
+  tab.click("Jack")
+  tab.press("l")
+  expect shown(tab, ".caption strong") == "At rest"
+
+  // The jack's resistance is 1.5375 g·m², and 140 rpm is 14.66 radians a second.
+  tab.type("Speed", "140")
+  tab.press("l")
+  tab.press("shift+l")
+  expect shown(tab, ".caption strong, .momentum") == "Spinning steadily | 22.54 g·m²/s"
+}

@@ -99,3 +99,12 @@ test "the largest tool flies, and takes no more rods" {
   tab.click("Build your own")
   expect shown(tab, ".rods, .mass") == "40 of 40 used | 8,600 g in all" and tab.is_disabled("Down")
 }
+
+test "a keyboard can turn the tool on the bench" {
+  set_time_limit(120s)
+  tab = empty_bench()
+  tab.click("Right")
+  expect tab.is_disabled("Left") and not tab.is_disabled("Right")
+  for _ in 0..12 { tab.press("l") }
+  expect tab.is_disabled("Right") and not tab.is_disabled("Left")
+}
