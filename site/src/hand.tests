@@ -28,6 +28,11 @@ fn arrow_points(tab: BrowserTab, right: F64, up: F64) -> Bool {
   on_ball(tab, ".scene", 1.23 * right, 1.23 * up) == chalk
 }
 
+fn is_solid_b_at(tab: BrowserTab, x: F64, y: F64) -> Bool {
+  around = [-0.04, -0.02, 0.02, 0.04].flat_map(dx => [-0.03, 0.0, 0.03].map(dy => (x + dx, y + dy)))
+  around.count(at => on_ball(tab, ".scene", at.0, at.1) == pink) >= 2
+}
+
 test "a drag catches the tool, and one that stops before it ends leaves it at rest" {
   set_time_limit(120s)
   tab = arrive()
@@ -77,9 +82,7 @@ test "a held tool follows the drag" {
   for (down, x, y) in [(0.0, -0.32, 0.23), (quarter_turn, -0.285, -0.958)] {
     tab.point_at(css(".scene"), 600.0 - quarter_turn, 300.0 + down)
     wait(400ms)
-    around =
-      [-0.04, -0.02, 0.02, 0.04].flat_map(dx => [-0.03, 0.0, 0.03].map(dy => (x + dx, y + dy)))
-    expect around.count(at => on_ball(tab, ".scene", at.0, at.1) == pink) >= 2
+    expect is_solid_b_at(tab, x, y)
   }
 }
 
@@ -193,4 +196,35 @@ test "a keyboard can stop the tool, and flick it" {
   tab.press("l")
   tab.press("shift+l")
   expect shown(tab, ".caption strong, .momentum") == "Spinning steadily | 22.54 g·m²/s"
+}
+
+test "each key flicks the tool as a drag that way does" {
+  set_time_limit(120s)
+  tab = arrive()
+  tab.click("Jack")
+  for (key, right, down) in [("j", -1.0, 0.0), ("l", 1.0, 0.0), ("i", 0.0, -1.0), ("k", 0.0, 1.0)] {
+    tab.press("shift+{key}")
+    wait(400ms)
+    expect arrow_points(tab, down, right) and not arrow_points(tab, -down, -right)
+  }
+}
+
+// Six presses make a quarter turn, so these go where the held tool does, and then back.
+test "each key turns the tool as a drag that way does" {
+  set_time_limit(120s)
+  tab = arrive()
+  tab.click("Spin about B")
+  places = [("j", -0.32, 0.23), ("k", -0.285, -0.958), ("i", -0.32, 0.23), ("l", 0.968, 0.206)]
+  for (key, x, y) in places {
+    for _ in 0..6 { tab.press(key) }
+    wait(400ms)
+    expect is_solid_b_at(tab, x, y)
+  }
+}
+
+test "the keys are listed in a window of any width" {
+  tab = arrive()
+  tab.resize(each(360, 1400), 900)
+  tab.click("Keys")
+  expect tab.is_visible("Turn it left") and tab.is_visible("Flick it left")
 }
