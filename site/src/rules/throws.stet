@@ -69,4 +69,4 @@ pub fn at_rest(axes: Axes, attitude: Turn) -> Flight {
   Flight(axes, attitude, geometry.zero)
 }
 
-fn radians_a_second(rpm: Int) -> F64 { F64(rpm) * tau / 60.0 }
+pub fn radians_a_second(rpm: Int) -> F64 { F64(rpm) * tau / 60.0 }

@@ -33,7 +33,7 @@ pub view Panel() {
       <button class="ghost" on.click={sharing.copy_link()}>
         <Icon name={icons.link}/>"Copy a link to this tool"
       </button>
-      <details class="wide-only muted">
+      <details class="muted">
         <summary>"Keys"</summary><shortcuts.Sheet commands={keys.commands}/>
       </details>
     </tabs.Panel>
