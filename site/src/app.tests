@@ -1,4 +1,4 @@
-import test_tabs { css, open_blank_tab, wait }
+import test_tabs { BrowserTab, css, open_blank_tab, wait }
 import ./visitor { arrive, click_each, flip_count, interval, shown }
 
 with test_tabs
@@ -128,6 +128,20 @@ test "both tabs fit a phone" {
   tab.click(each("Spin it", "Build your own"))
   expect not tab.overflows_horizontally(css("html"))
   expect not tab.overflows_horizontally(css(".panel"))
+}
+
+fn expect_focus_below_cabin(tab: BrowserTab) {
+  (cabin, focused) = (tab.bounding_box(css(".stage")), tab.bounding_box(css(":focus")))
+  expect focused.y >= cabin.y + cabin.height
+}
+
+test "in a narrow window, tabbing back doesn't hide the antenna's switch behind the cabin" {
+  tab = arrive()
+  tab.resize(700, 600)
+  tab.focus("Copy a link to this tool")
+  tab.press("shift+tab")
+  expect tab.is_focused("Floppy antenna")
+  expect_focus_below_cabin(tab)
 }
 
 test "no run of clicks makes the page panic" {
