@@ -144,6 +144,20 @@ test "in a narrow window, tabbing back doesn't hide the antenna's switch behind 
   expect_focus_below_cabin(tab)
 }
 
+test "nor does it hide any other control, on either tab" {
+  set_time_limit(120s)
+  mode = each("Spin it", "Build your own")
+  (width, height) = each((360, 740), (700, 600))
+  tab = arrive()
+  tab.resize(width, height)
+  tab.click(mode)
+  tab.focus("Keys")
+  while not tab.is_focused(mode) {
+    tab.press("shift+tab")
+    expect_focus_below_cabin(tab)
+  }
+}
+
 test "no run of clicks makes the page panic" {
   set_time_limit(120s)
   tab = arrive()
