@@ -113,6 +113,7 @@ h2 small { font-size: 0.78rem; font-weight: 400; letter-spacing: 0; color: var(-
   .caption strong { font-size: 0.95rem }
   .playback { bottom: 0.6rem; right: 0.75rem; --gap: 0.3rem }
   .panel { border-left: 0 }
+  .panel * { scroll-margin-top: calc(54dvh + 1rem) }
   .instruments { height: auto; grid-template: 17rem 13rem / minmax(0, 1fr) }
   .instrument + .instrument { border-left: 0 }
 }
@@ -120,4 +121,5 @@ h2 small { font-size: 0.78rem; font-weight: 400; letter-spacing: 0; color: var(-
 /* A phone on its side has no room for both. */
 @media (max-width: 60rem) and (max-height: 32rem) {
   .stage { position: relative; height: 85dvh }
+  .panel * { scroll-margin-top: 0 }
 }
