@@ -48,6 +48,14 @@ test "a tie that lies across the grid is shown on the right two axes, with one f
   expect tab.is_visible("With a tie there's no unstable axis to watch.")
 }
 
+test "a wheel that's going end over end says so, and why it counts no flips" {
+  tab = arrive()
+  click_each(tab, ["Wheel", "Spin about A"])
+  tab.type("Aim off by", "30")
+  expect shown(tab, ".caption strong, .caption span")
+    == "Rolling over | Its tied axes swap ends, but a tie counts no flips."
+}
+
 test "a new throw starts the count again, and a stable axis adds nothing to it" {
   tab = arrive()
   wait(4s)
