@@ -1,7 +1,10 @@
 import ./geometry { Vector, no_turn, vector }
 import ./model { Model }
 import ./presets { Preset }
+import ./ranking { Rank }
+import ./samples { Addition, lump }
 import ./throws
+import ./tool { Tool }
 
 const crank = Model.of(Preset.crank.build()).axes
 
@@ -50,5 +53,37 @@ test "a swing that only grazes 45° is said to be on the brink throughout" {
   while motion.seconds < 10.0 {
     expect Behavior.of(motion) == :teetering
     motion.step()
+  }
+}
+
+// The word for a flick, and whether any axis goes from one end to the other.
+fn watch_every_axis(built: Tool, spin: Vector) -> (Behavior, Bool) {
+  var motion = throws.flicked(Model.of(built).axes, no_turn, spin.scale(100.0))
+  word = Behavior.of(motion)
+  var ends = Set<(Rank, Bool)>()
+  while motion.seconds < 10.0 {
+    for rank in Rank.all {
+      degrees = degrees_between(motion.own_momentum(), motion.axes.direction(rank))
+      if min(degrees, 180.0 - degrees) < 45.0 { ends.add((rank, degrees < 90.0)) }
+    }
+
+    motion.step()
+  }
+
+  (word, Rank.all.any(rank => ends.has((rank, true)) and ends.has((rank, false))))
+}
+
+test "no axis of any tool reverses while it's said only to wobble" (
+  additions: List<Addition>,
+  x: i8,
+  y: i8,
+  z: i8,
+) {
+  set_time_limit(120s)
+
+  // Generated tools seldom tie, and these two do, one each way.
+  for built in [lump(additions), Preset.wheel.build(), Preset.satellite.build()] {
+    (word, has_reversed) = watch_every_axis(built, vector(F64(x), F64(y), F64(z) + 0.5))
+    expect not (word == :wobbling and has_reversed)
   }
 }
