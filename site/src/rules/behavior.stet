@@ -12,7 +12,15 @@ const slight_lean = 1.0
 // If the best alignment is this close to lining up, the size of a step decides whether it does.
 const too_close_to_call = 0.002
 
-pub type Behavior = resting | flipping | teetering | wobbling | steady | draining | settled
+pub type Behavior =
+  | resting
+  | flipping
+  | teetering
+  | rolling
+  | wobbling
+  | steady
+  | draining
+  | settled
 
 pub fn Behavior.of(motion: Flight) -> Behavior {
   if motion.momentum == geometry.zero { return :resting }
@@ -20,13 +28,16 @@ pub fn Behavior.of(motion: Flight) -> Behavior {
     return if is_flat(motion) { :settled } else { :draining }
   }
 
+  to_spare = best_alignment(motion) - lined_up
   if motion.axes.resistances.has_unstable_axis() {
-    to_spare = best_alignment(motion) - lined_up
     if to_spare > too_close_to_call { return :flipping }
     if to_spare > -too_close_to_call { return :teetering }
   }
 
-  if widest_wobble(motion) < slight_wobble { :steady } else { :wobbling }
+  if widest_wobble(motion) < slight_wobble { return :steady }
+
+  // A tied B can swing from end to end too, though the counter doesn't watch it.
+  if to_spare > -too_close_to_call { :rolling } else { :wobbling }
 }
 
 fn is_flat(motion: Flight) -> Bool {

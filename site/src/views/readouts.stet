@@ -19,6 +19,7 @@ table caption(doing: Behavior) -> (Str, Str) {
   :resting   => ("At rest", "Drag across the tool and let go to flick it.")
   :flipping  => ("Flipping by itself", "Drag to catch it, then flick it your own way.")
   :teetering => ("On the brink of flipping", "B swings just to the edge of each band.")
+  :rolling   => ("Rolling over", "Its tied axes swap ends, but a tie counts no flips.")
   :wobbling  => ("Wobbling", "The spin wanders, but doesn't flip.")
   :steady    => ("Spinning steadily", "The spin stays in line with the momentum.")
   :draining  => ("Losing energy", "Each flex of the antenna turns a little of it into heat.")
