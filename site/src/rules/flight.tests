@@ -186,6 +186,12 @@ test "so does a slender tool that's spun about its length" {
   expect_to_settle(thrown(spelled(spelling), Throw { rank: :least, rpm }))
 }
 
+test "so does a tool whose B and C nearly tie, even if its spin passes close by B" {
+  set_time_limit(120s)
+  (spelling, miss) = each(("r3u3bfdl", 17), ("3d3f2d1uu3dbur2ll2r", 21))
+  expect_to_settle(thrown(spelled(spelling), Throw { rank: :least, rpm: 150, miss }))
+}
+
 test "so does a perfect spin about any axis" {
   axes = Axes.of(Inertia.of(Preset.handle.build()))
   expect_to_settle(throws.flicked(axes, no_turn, axes.direction(each(Rank.all)).scale(9.0)))
