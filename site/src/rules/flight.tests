@@ -3,6 +3,7 @@ import ./behavior { Behavior }
 import ./geometry { degrees_between, no_turn, vector }
 import ./inertia { Inertia }
 import ./presets { Preset }
+import ./ranking { Resistances }
 import ./samples { Addition, lump, momentum_of_parts, spelled }
 import ./throws { Miss, Throw }
 import ./tool { Tool }
@@ -146,7 +147,7 @@ fn expect_to_settle(start: Flight) {
   flight.set_antenna(true)
   (momentum, most) = (flight.momentum.length(), flight.axes.resistances.most)
   while Behavior.of(flight) != :settled {
-    expect flight.seconds < 40.0 * tau * most / momentum
+    expect flight.seconds < 30.0 * tau * most / momentum
     fly(edit flight, 1)
   }
 
@@ -163,7 +164,7 @@ fn expect_to_settle(start: Flight) {
   expect flight.flips.count == flips
 }
 
-test "any throw of any tool settles within forty turns of its final twirl" (
+test "any throw of any tool settles within thirty turns of its final twirl" (
   additions: List<Addition>,
   rank: Rank,
   miss: Miss,
@@ -181,7 +182,7 @@ test "so does any flick" (additions: List<Addition>, x: i8, y: i8, z: i8) {
 test "so does a slender tool that's spun about its length" {
   set_time_limit(5m)
 
-  // The second is the slenderest tool. The third nearly ties, and took the most turns of any tried.
+  // The second is the slenderest tool. The third nearly ties.
   (spelling, rpm) = each(("uuu", 70), ("uuuuudddddddddd", 150), ("uuuuu3dddddddddd3uuuuurlf", 150))
   expect_to_settle(thrown(spelled(spelling), Throw { rank: :least, rpm }))
 }
@@ -190,6 +191,24 @@ test "so does a tool whose B and C nearly tie, even if its spin passes close by 
   set_time_limit(120s)
   (spelling, miss) = each(("r3u3bfdl", 17), ("3d3f2d1uu3dbur2ll2r", 21))
   expect_to_settle(thrown(spelled(spelling), Throw { rank: :least, rpm: 150, miss }))
+}
+
+// Generated tools seldom nearly tie, so this draws the resistances. B is short of C by anything
+// from a tenth to a millionth.
+test "so does any spin, however nearly B and C tie" (least: u8, gap: u8, y: i8, z: i8) {
+  set_time_limit(120s)
+  axes = Axes {
+    least: vector(1.0, 0.0, 0.0),
+    middle: vector(0.0, 1.0, 0.0),
+    most: vector(0.0, 0.0, 1.0),
+    resistances: Resistances {
+      least: 0.3 + F64(least) / 500.0,
+      middle: 1.0 - 10.0.pow(F64(gap) / 51.0 - 6.0),
+      most: 1.0,
+    },
+  }
+
+  expect_to_settle(throws.flicked(axes, no_turn, vector(100.0, F64(y), F64(z))))
 }
 
 test "so does a perfect spin about any axis" {
