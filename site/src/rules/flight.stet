@@ -102,7 +102,17 @@ fn Flight.drain(edit self) {
 
   // A step that went past flat would add a wobble of its own.
   angle = min(speed * step_seconds, lean.length())
-  @attitude = @attitude.times(turn_by(lean.normalize_or_zero().scale(angle)))
+  way = @downhill().cross(@own_momentum()).normalize() else lean.normalize_or_zero()
+  @attitude = @attitude.times(turn_by(way.scale(angle)))
+}
+
+// What the drain moves the momentum toward. The nearer B is to C, the more of its part is kept, so
+// that the part about A goes first. If that stayed, it could hold the spin beside B.
+fn Flight.downhill(self) -> Vector {
+  about = @axes.resistances
+  if about.middle == about.most { return @flat_momentum() }
+  nearness = (1.0 / about.least - 1.0 / about.middle) / (1.0 / about.least - 1.0 / about.most)
+  @flat_momentum() + @axes.middle.scale(@momentum_about(:middle) * nearness / 2.0)
 }
 
 // The part of the momentum that's about the axis of most resistance, or any that ties with it.
