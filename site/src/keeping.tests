@@ -24,3 +24,38 @@ test "trying a bolt on the T-handle the next day doesn't erase my tool" {
   tab.reload()
   expect_own_tool_kept(tab)
 }
+
+type Detour = ready_made | fresh_start | link | other_tab
+
+test "nor does working on another tool, however I came to it" {
+  set_time_limit(120s)
+  tab = with_own_tool()
+  match each(Detour.all) {
+    :ready_made => click_each(tab, ["Jack", "Next joint", "Cut off"])
+    :fresh_start => click_each(tab, ["Start over", "Left", "Cut off"])
+    :link => {
+      tab.visit("/?tool=r1")
+      click_each(tab, ["Build your own", "Up"])
+    }
+    :other_tab => click_each(arrive(), ["Build your own", "Down"])
+  }
+
+  tab.visit("/")
+  expect_own_tool_kept(tab)
+}
+
+test "two tabs can work on my tool at once, and neither loses its work or its undo" {
+  set_time_limit(120s)
+  (first, second) = (with_own_tool(), arrive())
+  click_each(second, ["Build your own", "My tool"])
+  first.click("Left")
+  second.click("50 g")
+  wait(200ms)
+  first.click("Up")
+  first.click("Undo")
+  first.reload()
+  click_each(first, ["Build your own", "My tool"])
+  expect shown(first, ".mass") == "230 g in all"
+  click_each(first, ["Earlier tools", "1 rod, 260 g"])
+  expect shown(first, ".mass") == "260 g in all"
+}
