@@ -59,3 +59,32 @@ test "two tabs can work on my tool at once, and neither loses its work or its un
   click_each(first, ["Earlier tools", "1 rod, 260 g"])
   expect shown(first, ".mass") == "260 g in all"
 }
+
+test "each tool is kept once, as it stands, and a first change that's undone leaves nothing" {
+  set_time_limit(120s)
+  tab = with_own_tool()
+  click_each(tab, ["Jack", "50 g", "Undo", "Start over", "Up", "Cut off", "Undo", "Redo"])
+  tab.click("Earlier tools")
+  expect shown(tab, "[role=menuitem]") == "1 rod, 215 g"
+  click_each(tab, ["1 rod, 215 g", "Left", "Earlier tools"])
+  expect shown(tab, "[role=menuitem]") == "0 rods, 5 g"
+}
+
+test "the one tool that the page used to keep is still kept" {
+  set_time_limit(120s)
+  tab = arrive()
+  tab.store(:local, "my-tool", `"u3d"`)
+  tab.reload()
+  click_each(tab, ["Build your own", "50 g"])
+  tab.reload()
+  expect_own_tool_kept(tab)
+}
+
+test "if the browser has no room, the page says so, and keeps my tools until it's closed" {
+  set_time_limit(120s)
+  tab = arrive()
+  tab.set_storage_full(true)
+  click_each(tab, ["Build your own", "Start over", "Up", "200 g", "Jack", "50 g"])
+  expect tab.is_visible("Your changes couldn't be saved on this device.")
+  expect_own_tool_kept(tab)
+}

@@ -50,7 +50,6 @@ test "an undo can't erase the tool that another tab has saved since" {
   expect not first.is_disabled("Undo")
   click_each(second, ["Build your own", "Start over", "50 g"])
   wait(200ms)
-  expect first.is_disabled("Undo")
-  first.click("My tool")
+  click_each(first, ["Undo", "My tool"])
   expect shown(first, ".mass") == "50 g in all"
 }

@@ -5,22 +5,29 @@ import ./orbit
 import ./rules/bearings
 import ./rules/grid { Cell, Direction }
 import ./rules/recipe
+import ./rules/shelf { Shelf }
 import ./rules/tool { Bolt, Tool }
 
-// `mine` is the recipe of the last tool that the viewer worked on.
-data Version { tool: Tool, selected: Cell, mine: Text }
+// `choice` counts the tools that have been chosen, so it's the same for each stage of one tool.
+// `shelved` is the recipe that this stage has on the shelf.
+data Origin { choice: Int = 0, shelved: Text? = none }
+
+data Version { tool: Tool, selected: Cell, origin: Origin }
 
 pub var selected = Cell {}
 pub var history = undo.History<Version>.new()
+var origin = Origin {}
 
 tested claim orbit.shown.tool.has(@selected)
 
-// Undo mustn't erase what another tab has saved.
-live saved = storage.slot("my-tool", Text(), on.outside_change: @history.clear())
-live current = Version { tool: orbit.shown.tool, selected: @selected, mine: @saved.value }
+// The page once kept just one tool, which becomes the first on the shelf.
+live only_tool = storage.slot("my-tool", Text())
+live first_shelf = Shelf([@only_tool.value].filter(spelling => not spelling.is_empty()))
+live saved = storage.slot("my-tools", @first_shelf, area: :unsent)
+live current = Version { tool: orbit.shown.tool, selected: @selected, origin: @origin }
 
-pub live mine = if @saved.value.is_empty() { none } else { recipe.build(@saved.value) }
-pub live is_showing_mine = @mine == @current.tool
+// The viewer's own tools, with the latest first.
+pub live mine = @saved.value.recipes.reversed().filter_map(recipe.build)
 
 pub fn select(cell: Cell) { @selected = cell }
 
@@ -51,8 +58,10 @@ pub fn remove_selected() {
   rework(@current.tool.without(@selected), holder)
 }
 
-pub fn load(built: Tool) {
-  change_to(Version { ..@current, tool: built, selected: Cell {} })
+pub fn load(built: Tool) { choose(built, none) }
+
+pub fn load_mine(built: Tool) {
+  choose(built, @saved.value.recipes.last_where(spelling => recipe.build(spelling) == built))
 }
 
 pub fn step_back() {
@@ -65,18 +74,28 @@ pub fn step_forward() {
   if @history.redo(edit version) { show(version) }
 }
 
-fn rework(built: Tool, joint: Cell) {
-  if built == @current.tool { return }
-  change_to(Version { tool: built, selected: joint, mine: recipe.spell(built) })
+fn choose(built: Tool, shelved: Text?) {
+  if built == @current.tool { return show(Version { ..@current, selected: Cell {} }) }
+  change_to(built, Cell {}, Origin { choice: @origin.choice + 1, shelved })
 }
 
-fn change_to(version: Version) {
-  if version.tool != @current.tool { @history.record(@current) }
-  show(version)
+fn rework(built: Tool, joint: Cell) {
+  if built == @current.tool { return }
+  change_to(built, joint, Origin { ..@origin, shelved: recipe.spell(built) })
+}
+
+fn change_to(built: Tool, joint: Cell, new_origin: Origin) {
+  @history.record(@current)
+  show(Version { tool: built, selected: joint, origin: new_origin })
 }
 
 fn show(version: Version) {
+  (from, to) = (copy @origin, version.origin)
+  if from.choice == to.choice and from.shelved != to.shelved {
+    @saved.change(it => it.replace(from.shelved, to.shelved))
+  }
+
+  @origin = to
   @selected = version.selected
-  if version.mine != @saved.value { @saved.set(version.mine) }
   orbit.load(version.tool)
 }

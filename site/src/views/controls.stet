@@ -1,8 +1,11 @@
 // The controls for choosing a tool, throwing it, and slowing or stopping time.
 import icons { Icon }
+import widgets/menus
 import ../orbit { Pace }
+import ../rules/inertia { Inertia }
 import ../rules/presets { Preset }
 import ../rules/throws { Throw, max_rpm }
+import ../rules/tool { Tool }
 import ../workshop
 
 pub view Toolbox() {
@@ -18,13 +21,29 @@ pub view Toolbox() {
     }
     <button
       class="small"
-      aria-pressed={workshop.is_showing_mine}
-      disabled={workshop.mine is none}
-      on.click={if workshop.mine is some(built) { workshop.load(built) }}
+      aria-pressed={workshop.mine.first() == orbit.shown.tool}
+      disabled={workshop.mine.is_empty()}
+      on.click={if workshop.mine.first() is some(built) { workshop.load_mine(built) }}
     >
       "My tool"
     </button>
+    <EarlierTools/>
   </div>
+}
+
+view EarlierTools() {
+  <menus.Menu class="small" disabled={workshop.mine.size < 2}>
+    view label() { "Earlier tools" }
+    for i, built in workshop.mine key i {
+      if i > 0 {
+        <menus.MenuItem on.click={workshop.load_mine(built)}>{summary(built)}</menus.MenuItem>
+      }
+    }
+  </menus.Menu>
+}
+
+fn summary(built: Tool) -> Text {
+  "{built.rod_count().with_noun("rod", "rods")}, {Inertia.of(built).grams.with_commas()} g"
 }
 
 pub view ThrowSettings() {
