@@ -1,6 +1,7 @@
-// The state of the tool that's floating in the cabin.
+// The state of the tool that's floating in the cabin. Only this file can replace the flight, so
+// each function here that changes it has a claim that says how.
 import browser
-import ./rules/flight { Flight, step_seconds }
+import ./rules/flight { Flight }
 import ./rules/geometry { Vector, turn_by, vector }
 import ./rules/logbook { Logbook }
 import ./rules/model { Model }
@@ -133,26 +134,7 @@ pub fn toggle_pause() {
   @is_paused = not @is_paused
 }
 
-// Every step is the same length, so the motion doesn't depend on the screen's frame rate.
-task pass_time {
-  run while @mode == :spinning and not @is_paused
-
-  var last_frame = await Window.next_frame()
-  var owed_seconds = 0.0
-  loop {
-    now = await Window.next_frame()
-
-    // A hidden tab gets no frames, so a long gap counts as a short one.
-    owed_seconds += min(now - last_frame, 250.0) / 1000.0 * @pace.factor
-    last_frame = now
-    while owed_seconds >= step_seconds {
-      step()
-      owed_seconds -= step_seconds
-    }
-  }
-}
-
-fn step() {
+pub fn step() {
   claim identical(@motion.momentum, old @motion.momentum)
   claim @motion.has_shown_counter(old @motion.flips.seen)
 
