@@ -2,10 +2,10 @@
 
 Spin a handle in weightlessness and it turns around by itself, again and again. On this page you can build any lump from rods and bolts, throw it, and see why.
 
-- **Throw it.** Press Spin beside an axis, or drag across the cabin to catch the tool and let go to flick it. The keys A, B and C throw, and P pauses. "Aim off by" is the angle from the axis to the spin or to the momentum, whichever is further off.
+- **Throw it.** Press Spin beside an axis, or drag across the cabin to catch the tool and let go to flick it. The keys A, B and C throw, and P pauses. I, J, K and L catch the tool and turn it, and with Shift they flick it. "Aim off by" is the angle from the axis to the spin or to the momentum, whichever is further off.
 - **Watch it.** The white arrow is the angular momentum. The yellow light is the spin, which leaves its path on a glass ball that turns with the tool. Below are the same ball held still, and a chart of the flips.
-- **Drain it.** Switch on the floppy antenna, and the wobble dies away into a flat twirl. The T-handle takes up to half a minute. A slender tool that's spun about its length takes minutes or more, so try a higher speed and 4×.
-- **Build it.** Pick a joint, click a + to add a rod, and choose a bolt. A tool has up to 40 rods, on a grid that reaches five rods each way. The last one that you changed is kept in your browser as "My tool", and any tool can be copied as a link.
+- **Drain it.** Switch on the floppy antenna, and the wobble dies away into a flat twirl. At 70 rpm, the T-handle takes up to half a minute. A slender tool that's spun about its length takes minutes or more, so try a higher speed and 4×.
+- **Build it.** Pick a joint, click a + to add a rod, and choose a bolt. A tool has up to 40 rods, on a grid that reaches five rods each way. Each one that you change is kept in your browser, the latest as "My tool" and the rest under "Earlier tools". Any tool can be copied as a link.
 
 It's written in Stet, whose pages are experimental, and it has been tried only in Chromium.
 
@@ -13,9 +13,13 @@ It's written in Stet, whose pages are experimental, and it has been tried only i
     stet prove --thorough
     stet test --thorough --scripts    # needs Node 22.15 or later, and Chromium
 
-## Open question
+## Open questions
 
 Should a slender tool settle sooner? Spun about its length, it has so little momentum that its final twirl is very slow, and the antenna may borrow only 3% of that to tip it over. At 70 rpm, three bare rods in a line take 29 minutes, and ten take over four hours. To be much quicker, the antenna would have to borrow more, so the rule on momentum was put first.
+
+Should a tool with a tie count flips? The spec says that each reversal adds one, but such a tool has no unstable axis, so it counts none. Its tied axes do swap ends: the wheel's A does so every 25 seconds when it's thrown 2° off at 70 rpm, and every 1.6 seconds at 30°. The page says "Rolling over" once the wobble is wide enough to see. The alternative is to count B's reversals there too, though B is then just one of many lines that tie.
+
+Should a viewer be able to delete a kept tool? Today none is ever dropped, so "Earlier tools" only grows.
 
 ## The rules that it keeps
 
@@ -29,20 +33,25 @@ The proofs are about calls that return, so none rules out a panic. Those about t
 
 **Untouched, the tool keeps its angular momentum.** The momentum is what's stored, and the spin is worked out from it.
 
-- Proved: nothing that's done to a flight changes its stored momentum by a single bit, or takes back a flip. The page keeps both through a step of time, a pause, a change of pace, the antenna's switch, and a pointer that lifts or is canceled without having caught the tool.
-- Checked by the compiler: a new flight can start only from the ways of touching the tool that app.stet lists. Those are a drag, a shortcut, the two sliders, the Spin buttons, choosing or editing a tool, changing tabs, and opening the page. That doesn't stop new code in orbit.stet from putting back an earlier flight.
-- Only tested: that a click or a passing pointer doesn't catch the tool, and that the tool moves as its momentum says. On generated tools, thrown or flicked, the momentum measured from how each rod and bolt moves is within 0.1% of it, and the energy holds as well. A flailing antenna borrows up to 3% of the momentum until the tool settles.
+- Proved: no method of a flight changes its stored momentum by a single bit, or takes back a flip. The page keeps both through a step of time, a pause, a change of pace, the antenna's switch, and a pointer that lifts or is canceled without having caught the tool.
+- Checked by the compiler: a new flight can start only from the ways of touching the tool that app.stet lists. Those are a drag, a shortcut, the two sliders, the Spin buttons, choosing or editing a tool, changing tabs, and opening the page. Only orbit.stet can replace a flight. That doesn't stop a new function there from putting back an earlier flight.
+- Only tested: that a click or a passing pointer doesn't catch the tool, and that the tool moves as its momentum says. On generated tools, thrown or flicked, the momentum measured from how each rod and bolt moves is within 0.1% of it, and the energy holds as well. A flailing antenna borrows up to 3% of the momentum until the tool settles. The gauges are within 0.05% of the momentum and 0.5% of the energy, for a tool of any weight.
 
 **Each reversal adds exactly one to the flip count.** A reversal is the unstable axis going from within 45° of the momentum to within 45° of its opposite, or back. A smaller swing is a wobble. A tool with a tie has no unstable axis, so it counts no flips, even if it goes end over end. Catching or throwing the tool starts the count again.
 
 - Proved: a flight's count always equals the number of reversals in the directions that its counter has been shown. Each step on the page shows it the direction of the axis that's marked unstable, once. A throw, a catch or a new tool starts at zero, with the axes of the tool that's shown, and a tool with a tie stays at zero.
 - Only tested: the geometry that gives that direction, the timing, and the numbers on the chart. Generated flicks are counted a second way, from the cabin, and four tools each make fifty flips in step with the textbook's formula.
 
-**A throw spins the tool about the axis that it names, and a flick spins it the way that it was dragged.** About a stable axis, it never strays further than its aim was off. A canceled drag leaves the tool at rest, and with several fingers it's held until the last one lifts. All of this is only tested.
+**A throw spins the tool about the axis that it names, and a flick spins it the way that it was dragged.** About a stable axis and with no antenna, it never strays further than its aim was off. A canceled drag leaves the tool at rest, and with several fingers it's held until the last one lifts. All of this is only tested.
 
-**With the antenna on, any tool settles.** It takes at most forty turns of its final twirl. "Settled" means that from then on the momentum stays within 1° of flat, and the spin within 3° of the momentum. This is only tested, on generated tools, the slenderest ones and perfect spins.
+**With the antenna on, any tool settles.** It takes at most thirty turns of its final twirl. "Settled" means that from then on the momentum stays within 1° of flat, and the spin within 3° of the momentum. This is only tested, on generated tools, the slenderest ones, near ties and perfect spins.
 
-It's also proved that a tool is always in one piece, with no two joints in the same place, that a rod is accepted just when there's room for it, and that a bolt changes only its own joint. Cuts, undo and links are only tested. So are all that the page draws or prints, and which handler each control calls.
+**Working on one tool never loses another.**
+
+- Proved: a change to the list of kept tools adds the changed one as the latest, and drops no recipe but the one that it's told to replace.
+- Only tested: that the page names the right one to replace, through edits, undo, links, reloads and a second tab, and that the list is saved. Undo lasts until the page is closed or reloaded. If two tabs save within a few milliseconds, one change may be lost.
+
+It's also proved that a tool is always in one piece, with no two joints in the same place, that a rod is accepted just when there's room for it, and that a bolt changes only its own joint. Cuts, undo and links are only tested, as is that the order of the rods makes no difference to a tool. So are all that the page draws or prints, and which handler each control calls.
 
 ## What's simplified
 
@@ -50,6 +59,6 @@ The antenna is a model of lost energy, and not of a wire. It weighs nothing, dra
 
 ## The code
 
-In site/src, rules/ has the physics and its claims, with no vars or views, and rules/proofs/ has the longer lemmas. draw/ paints the canvases, and views/ has the markup. The state is in orbit.stet (the flight), workshop.stet (edits) and hand.stet (the pointer).
+In site/src, rules/ has the physics and its claims, with no vars or views, and rules/proofs/ has the longer lemmas. draw/ paints the canvases, and views/ has the markup. The state is in orbit.stet (the flight), workshop.stet (edits) and hand.stet (the pointer), and timekeeper.stet steps the flight.
 
-The page uses Stet's look, icons, tabs, toasts, shortcuts, gestures and undo. It leaves out extra/zoomable, which pans a flat picture, since a drag here turns the tool and the view always fits it.
+The page uses Stet's look, icons, tabs, menus, toasts, shortcuts, gestures and undo. It leaves out extra/zoomable, which pans a flat picture, since a drag here turns the tool and the view always fits it.
