@@ -13,14 +13,6 @@ It's written in Stet, whose pages are experimental, and it has been tried only i
     stet prove --thorough
     stet test --thorough --scripts    # needs Node 22.15 or later, and Chromium
 
-## Open questions
-
-Should a slender tool settle sooner? Spun about its length, it has so little momentum that its final twirl is very slow, and the antenna may borrow only 3% of that to tip it over. At 70 rpm, three bare rods in a line take 29 minutes, and ten take over four hours. To be much quicker, the antenna would have to borrow more, so the rule on momentum was put first.
-
-Should a tool with a tie count flips? The spec says that each reversal adds one, but such a tool has no unstable axis, so it counts none. Its tied axes do swap ends: the wheel's A does so every 25 seconds when it's thrown 2° off at 70 rpm, and every 1.6 seconds at 30°. The page says "Rolling over" once the wobble is wide enough to see. The alternative is to count B's reversals there too, though B is then just one of many lines that tie.
-
-Should a viewer be able to delete a kept tool? Today none is ever dropped, so "Earlier tools" only grows.
-
 ## The rules that it keeps
 
 The proofs are about calls that return, so none rules out a panic. Those about the page's handlers rest on Stet's experimental model of a page.
@@ -37,7 +29,7 @@ The proofs are about calls that return, so none rules out a panic. Those about t
 - Checked by the compiler: a new flight can start only from the ways of touching the tool that app.stet lists. Those are a drag, a shortcut, the two sliders, the Spin buttons, choosing or editing a tool, changing tabs, and opening the page. Only orbit.stet can replace a flight. That doesn't stop a new function there from putting back an earlier flight.
 - Only tested: that a click or a passing pointer doesn't catch the tool, and that the tool moves as its momentum says. On generated tools, thrown or flicked, the momentum measured from how each rod and bolt moves is within 0.1% of it, and the energy holds as well. A flailing antenna borrows up to 3% of the momentum until the tool settles. The gauges are within 0.05% of the momentum and 0.5% of the energy, for a tool of any weight.
 
-**Each reversal adds exactly one to the flip count.** A reversal is the unstable axis going from within 45° of the momentum to within 45° of its opposite, or back. A smaller swing is a wobble. A tool with a tie has no unstable axis, so it counts no flips, even if it goes end over end. Catching or throwing the tool starts the count again.
+**Each reversal adds exactly one to the flip count.** A reversal is the unstable axis going from within 45° of the momentum to within 45° of its opposite, or back. A smaller swing is a wobble. A tool with a tie has no unstable axis, so it counts no flips, even if it goes end over end, and "none with a tie" stands under its count. Catching or throwing the tool starts the count again.
 
 - Proved: a flight's count always equals the number of reversals in the directions that its counter has been shown. Each step on the page shows it the direction of the axis that's marked unstable, once. A throw, a catch or a new tool starts at zero, with the axes of the tool that's shown, and a tool with a tie stays at zero.
 - Only tested: the geometry that gives that direction, the timing, and the numbers on the chart. Generated flicks are counted a second way, from the cabin, and four tools each make fifty flips in step with the textbook's formula.
@@ -46,7 +38,9 @@ The proofs are about calls that return, so none rules out a panic. Those about t
 
 **With the antenna on, any tool settles.** It takes at most thirty turns of its final twirl. "Settled" means that from then on the momentum stays within 1° of flat, and the spin within 3° of the momentum. This is only tested, on generated tools, the slenderest ones, near ties and perfect spins.
 
-**Working on one tool never loses another.**
+A slender tool doesn't settle any sooner, since the antenna may borrow only 3% of the momentum. So while the page says "Losing energy", it gives the final twirl's speed to two significant digits, and the time that thirty turns of it take at 1×. That's rounded up, to seconds if it's under two minutes, to minutes if it's under two hours, and otherwise to hours. It isn't a countdown, and holds still for the whole flight, at any pace.
+
+**Deleting one tool, putting it back or working on it never loses another.** Delete removes just its own entry, at once and in every tab, even if another is just like it. A notice offers "Put it back", which returns it to its place in the list. Neither touches what's in the cabin or on the bench. A later change to a deleted tool, including Undo or Redo, keeps it anew and replaces no other entry.
 
 - Proved: a change to the list of kept tools adds the changed one as the latest, and drops no recipe but the one that it's told to replace.
 - Only tested: that the page names the right one to replace, through edits, undo, links, reloads and a second tab, and that the list is saved. Undo lasts until the page is closed or reloaded. If two tabs save within a few milliseconds, one change may be lost.
