@@ -12,6 +12,19 @@ test "a copied link opens the same tool" {
   expect shown(tab, ".mass") == "215 g in all"
 }
 
+test "a link's address follows an edit, Undo and Redo, and a reload shows the same tool" {
+  set_time_limit(120s)
+  tab = arrive("/?tool=u3d")
+  click_each(tab, ["Build your own", "Left"])
+  expect tab.address() == "/?tool=u3dlr"
+  tab.click("Undo")
+  expect tab.address() == "/?tool=u3d"
+  tab.click("Redo")
+  tab.reload()
+  tab.click("Build your own")
+  expect shown(tab, ".mass") == "230 g in all"
+}
+
 test "a broken link says so, and shows the T-handle" {
   tab = arrive("/?tool=uuuuuuuu")
   wait(200ms)
