@@ -1,5 +1,5 @@
-import test_tabs { open_blank_tab, wait }
-import ./visitor { arrive, click_each, shown }
+import test_tabs { BrowserTab, css, open_blank_tab, wait }
+import ./visitor { arrive, click_each, interval, shown }
 
 with test_tabs
 
@@ -23,6 +23,66 @@ test "a link's address follows an edit, Undo and Redo, and a reload shows the sa
   tab.reload()
   tab.click("Build your own")
   expect shown(tab, ".mass") == "230 g in all"
+}
+
+// Changes the tool in every way that there is, and calls `check` after each.
+fn change_every_way(tab: BrowserTab, check: fn()) {
+  for presses in [
+    ["Wheel"],
+    ["Build your own", "50 g"],
+    ["Start over"],
+    ["Up"],
+    ["Next joint", "Left"],
+    ["Cut off"],
+    ["Undo"],
+    ["Redo"],
+    ["Earlier tools", "9 rods, 565 g"],
+    ["Spin it", "My tool"],
+  ] {
+    click_each(tab, presses)
+    check()
+  }
+
+  tab.click("Build your own")
+  for key in ["ctrl+z", "ctrl+shift+z"] {
+    tab.press(key)
+    check()
+  }
+}
+
+test "any address that came with a tool matches the copied link, and adds no history" {
+  set_time_limit(120s)
+  tab = arrive("/?before")
+  tab.visit(each("/?tool=u3d", "/?tool=", "/?tool=%zz", "/?from=ann&tool=uuuuuuuu#top"))
+  change_every_way(tab, () => {
+    address = tab.address()
+    tab.press_in("Copy a link to this tool", "enter")
+    expect tab.copied() is some(link) and link.ends_with(address)
+  })
+
+  tab.back()
+  expect tab.address() == "/?before"
+}
+
+test "an address that came with no tool stays as it is" {
+  set_time_limit(120s)
+  address = each("/", "/?from=ann")
+  tab = arrive(address)
+  change_every_way(tab, () => { expect tab.address() == address })
+}
+
+test "a change of address doesn't disturb the flight, the focus or the scroll" {
+  set_time_limit(120s)
+  tab = arrive("/?tool=u3d")
+  tab.resize(360, 740)
+  tab.scroll_by(css(".axes"), 0.0, 40.0)
+  wait(1s)
+  place = tab.bounding_box("T-handle")
+  tab.click("T-handle")
+  wait(interval * 2)
+  expect tab.address() == "/?tool=ll2rrrr2lluuu2ddd"
+  expect shown(tab, ".counter strong, .counter small") == "2 | 3.45 s apart"
+  expect tab.is_focused("T-handle") and tab.bounding_box("T-handle") == place
 }
 
 test "a broken link says so, and shows the T-handle" {
