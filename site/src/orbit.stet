@@ -46,6 +46,7 @@ pub fn load(built: Tool) {
   claim starts_afresh(@motion, @shown)
 
   @shown = Model.of(built)
+  sharing.update_address(built)
   match @mode {
     :spinning => spin_about(:middle)
     :building => launch(throws.at_rest(@shown.axes, @motion.attitude))

@@ -24,6 +24,11 @@ pub fn opening_tool() -> Tool {
   recipe.build(router.query("tool") else Preset.handle.spelling) else Preset.handle.build()
 }
 
+// An address that came with a tool goes on naming the one that's shown, and a bare one stays bare.
+pub fn update_address(shown: Tool) {
+  if router.query("tool") is not none { router.replace("?tool={recipe.spell(shown)}") }
+}
+
 task report_broken_link {
   if router.query("tool") is some(spelling) and recipe.build(spelling) is none {
     toasts.show("That link's tool couldn't be built, so here's the T-handle.", kind: :warning)
