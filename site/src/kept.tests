@@ -1,5 +1,7 @@
 // The list of kept tools.
+import json
 import test_tabs { BrowserTab, css }
+import ./rules/recipe
 import ./visitor { arrive, click_each }
 
 with test_tabs
@@ -31,4 +33,30 @@ test "a line and an L of the same weight don't look alike" {
   tab = with_three_tools()
   tab.click("Earlier tools")
   expect look_of(tab, 1) != look_of(tab, 2)
+}
+
+// These are in families that have the same rods and weight, and differ in just one way.
+fn fifty_recipes() -> List<Text> {
+  ways = ["l", "r", "u", "d", "f", "b"]
+  walks = ways.flat_map(first => ways.map(second => "3{first}{second}"))
+  shapes = walks.filter(walk => recipe.build(walk)?.rod_count() == 2)
+  orders = [(1, 2, 3), (1, 3, 2), (2, 1, 3), (2, 3, 1), (3, 1, 2), (3, 2, 1)]
+  bolts = orders.flat_map(((a, b, c)) => ["{a}u{b}l{c}", "{a}uuuuu{b}dddddddddd{c}"])
+  open_sides: List<Text> = ["3uld", "3lur", "3udlu", "3lrul"]
+  shapes + bolts + open_sides + ["l", "r", "f", "b"].map(way => "uuuuudddddddddd{way}")
+}
+
+fn with_fifty_tools() -> BrowserTab {
+  tab = arrive()
+  tab.store(:unsent, "my-tools", "\{\"recipes\":{json.encode(fifty_recipes())}}")
+  tab.reload()
+  tab
+}
+
+test "no two different tools look alike, whether they differ by shape, by bolts or by one rod" {
+  set_time_limit(120s)
+  tab = with_fifty_tools()
+  tab.click("Earlier tools")
+  looks = List.filled_by(tab.count(css("[role=menuitem]")), i => look_of(tab, i + 1))
+  expect Set.of(looks).size == looks.size and looks.size == 49
 }
