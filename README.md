@@ -5,7 +5,7 @@ Spin a handle in weightlessness and it turns around by itself, again and again. 
 - **Throw it.** Press Spin beside an axis, or drag across the cabin to catch the tool and let go to flick it. The keys A, B and C throw, and P pauses. I, J, K and L catch the tool and turn it, and with Shift they flick it. "Aim off by" is the angle from the axis to the spin or to the momentum, whichever is further off.
 - **Watch it.** The white arrow is the angular momentum. The yellow light is the spin, which leaves its path on a glass ball that turns with the tool. Below are the same ball held still, and a chart of the flips.
 - **Drain it.** Switch on the floppy antenna, and the wobble dies away into a flat twirl. At 70 rpm, the T-handle takes up to half a minute. A slender tool that's spun about its length takes minutes or more, so try a higher speed and 4×.
-- **Build it.** Pick a joint, click a + to add a rod, and choose a bolt. A tool has up to 40 rods, on a grid that reaches five rods each way. Each one that you change is kept in your browser, the latest as "My tool" and the rest under "Earlier tools".
+- **Build it.** Pick a joint, click a + to add a rod, and choose a bolt. A tool has up to 40 rods, on a grid that reaches five rods each way. Each one that you change is kept in your browser, and "Kept tools" lists them all, the latest first, each with a small picture. "My tool" is the latest.
 - **Share it.** Any tool can be copied as a link. An address that came with a tool in it, even a broken one, follows each change of the tool that's shown, and adds nothing to the browser's history. A bare address stays bare.
 
 It's written in Stet, whose pages are experimental, and it has been tried only in Chromium.

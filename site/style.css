@@ -62,11 +62,24 @@ h2 small { font-size: 0.78rem; font-weight: 400; letter-spacing: 0; color: var(-
 .pair input { width: 100%; min-width: 0 }
 
 .toolbox { display: flex; flex-wrap: wrap; gap: 0.4rem }
-.toolbox button { flex: 1 0 22% }
-.toolbox button.icon { flex: none }
+.toolbox > button { flex: 1 0 22% }
+.toolbox > button.icon { flex: none }
 .choices { display: flex; gap: 0.4rem }
 .choices button { flex: 1; padding-inline: 0 }
 .panel [aria-pressed="true"] { background: var(--chalk); color: var(--night) }
+
+/* The list of kept tools. */
+.panel :has(> .kept) { padding: 0.5rem; scroll-padding-block: 4.5rem; overscroll-behavior: contain }
+.panel .kept * { scroll-margin-top: 0 }
+.kept { display: grid; gap: 0.25rem; margin: 0; padding: 0; list-style: none }
+.kept li { display: flex; align-items: center; gap: 0.25rem; margin: 0 }
+.kept .choose { flex: 1; justify-content: start; gap: 0.75rem; height: auto; padding: 0.25rem }
+.kept .thumbnail { flex: none; width: 4rem; height: 4rem; border-radius: 0.4rem; background: var(--night) }
+.thumbnail line { stroke: #a9b6c9; stroke-width: 2px; vector-effect: non-scaling-stroke }
+.bolt-bare { fill: var(--chalk) }
+.bolt-small { fill: #ffe9a3 }
+.bolt-medium { fill: #e8b23a }
+.bolt-large { fill: #c4701c }
 
 .axes { display: grid; gap: 0.8rem; margin: 0; padding: 0; list-style: none }
 

@@ -1,6 +1,6 @@
 // Nothing that a viewer builds is lost.
 import test_tabs { BrowserTab, wait }
-import ./visitor { arrive, click_each, shown }
+import ./visitor { arrive, click_each, listed, shown }
 
 with test_tabs
 
@@ -12,7 +12,7 @@ fn with_own_tool() -> BrowserTab {
 }
 
 fn expect_own_tool_kept(tab: BrowserTab) {
-  click_each(tab, ["Build your own", "Earlier tools", "1 rod, 215 g"])
+  click_each(tab, ["Build your own", "Kept tools", "1 rod, 215 g"])
   expect shown(tab, ".rods, .mass") == "1 of 40 used | 215 g in all"
 }
 
@@ -56,7 +56,7 @@ test "two tabs can work on my tool at once, and neither loses its work or its un
   first.reload()
   click_each(first, ["Build your own", "My tool"])
   expect shown(first, ".mass") == "230 g in all"
-  click_each(first, ["Earlier tools", "1 rod, 260 g"])
+  click_each(first, ["Kept tools", "1 rod, 260 g"])
   expect shown(first, ".mass") == "260 g in all"
 }
 
@@ -64,10 +64,9 @@ test "each tool is kept once, as it stands, and a first change that's undone lea
   set_time_limit(120s)
   tab = with_own_tool()
   click_each(tab, ["Jack", "50 g", "Undo", "Start over", "Up", "Cut off", "Undo", "Redo"])
-  tab.click("Earlier tools")
-  expect shown(tab, "[role=menuitem]") == "1 rod, 215 g"
-  click_each(tab, ["1 rod, 215 g", "Left", "Earlier tools"])
-  expect shown(tab, "[role=menuitem]") == "0 rods, 5 g"
+  expect listed(tab) == "0 rods, 5 g | 1 rod, 215 g"
+  click_each(tab, ["Kept tools", "1 rod, 215 g", "Left"])
+  expect listed(tab) == "2 rods, 230 g | 0 rods, 5 g"
 }
 
 test "the one tool that the page used to keep is still kept" {

@@ -1,8 +1,8 @@
 // The list of kept tools.
 import json
-import test_tabs { BrowserTab, css }
+import test_tabs { BoundingBox, BrowserTab, css, role }
 import ./rules/recipe
-import ./visitor { arrive, click_each }
+import ./visitor { arrive, click_each, listed, shown }
 
 with test_tabs
 
@@ -16,9 +16,8 @@ fn with_three_tools() -> BrowserTab {
 
 // All that a viewer sees of an entry: its words, and the size and place of each shape in it.
 fn look_of(tab: BrowserTab, number: Int) -> Text {
-  entry = "[role=menuitem]:nth-child({number})"
+  entry = ".kept li:nth-child({number}) .choose"
   var look = tab.texts(css(entry)).join("")
-  if tab.count(css("{entry} svg *")) == 0 { return look }
   corner = tab.bounding_box(css(entry))
   for box in tab.bounding_boxes(css("{entry} svg *")) {
     sizes = [box.x - corner.x, box.y - corner.y, box.width, box.height]
@@ -31,8 +30,29 @@ fn look_of(tab: BrowserTab, number: Int) -> Text {
 test "a line and an L of the same weight don't look alike" {
   set_time_limit(120s)
   tab = with_three_tools()
-  tab.click("Earlier tools")
-  expect look_of(tab, 1) != look_of(tab, 2)
+  tab.click("Kept tools")
+  expect look_of(tab, 2) != look_of(tab, 3)
+}
+
+// How far the second rod's middle is to the right of the first's, and how far above it, in pixels.
+fn bend_of(tab: BrowserTab, number: Int) -> (F64, F64) {
+  [first, second] = tab.bounding_boxes(css(".kept li:nth-child({number}) line")) else {
+    panic("it has two rods")
+  }
+
+  right = second.x + second.width / 2.0 - first.x - first.width / 2.0
+  (right, first.y + first.height / 2.0 - second.y - second.height / 2.0)
+}
+
+test "the list has every kept tool, the latest first, each with a picture of its shape" {
+  set_time_limit(120s)
+  tab = with_three_tools()
+  expect listed(tab) == "6 rods, 710 g | 2 rods, 35 g | 2 rods, 35 g"
+  tab.click("Kept tools")
+  (bent, straight) = (bend_of(tab, 2), bend_of(tab, 3))
+  expect bent.0 < -5.0 and bent.1 > 5.0
+  expect straight.0.abs() < 0.5 and straight.1 > 15.0
+  expect ["small", "medium"].map(bolt => tab.count(css(".kept .bolt-{bolt}"))) == [1, 6]
 }
 
 // These are in families that have the same rods and weight, and differ in just one way.
@@ -56,7 +76,61 @@ fn with_fifty_tools() -> BrowserTab {
 test "no two different tools look alike, whether they differ by shape, by bolts or by one rod" {
   set_time_limit(120s)
   tab = with_fifty_tools()
-  tab.click("Earlier tools")
-  looks = List.filled_by(tab.count(css("[role=menuitem]")), i => look_of(tab, i + 1))
-  expect Set.of(looks).size == looks.size and looks.size == 49
+  tab.click("Kept tools")
+  looks = List.filled_by(tab.count(css(".kept li")), i => look_of(tab, i + 1))
+  expect Set.of(looks).size == looks.size and looks.size == 50
+}
+
+fn is_inside(inner: BoundingBox, outer: BoundingBox) -> Bool {
+  inner.x >= outer.x
+    and inner.x + inner.width <= outer.x + outer.width
+    and inner.y >= outer.y
+    and inner.y + inner.height <= outer.y + outer.height
+}
+
+test "no picture is cut off" {
+  set_time_limit(120s)
+  tab = with_fifty_tools()
+  tab.click("Kept tools")
+  frames = tab.bounding_boxes(css(".thumbnail"))
+  for i, frame in frames {
+    bolts = tab.bounding_boxes(css(".kept li:nth-child({i + 1}) circle"))
+    expect bolts.all(bolt => is_inside(bolt, frame))
+  }
+}
+
+test "a keyboard reaches each of fifty tools, and shows it, in a window of any size" {
+  set_time_limit(120s)
+  (width, height) = each((1400, 900), (360, 740), (740, 360))
+  screen = BoundingBox { x: 0.0, y: 0.0, width: F64(width), height: F64(height) }
+  tab = with_fifty_tools()
+  tab.resize(width, height)
+  tab.press_in("Kept tools", "enter")
+  for number in 1..=50 {
+    tab.press("tab")
+    entry = css(".kept li:nth-child({number}) .choose")
+    expect tab.is_focused(entry) and is_inside(tab.bounding_box(entry), screen)
+  }
+
+  tab.press("enter")
+  expect tab.is_focused("Kept tools")
+  tab.click("Build your own")
+  expect shown(tab, ".rods, .mass") == "2 of 40 used | 230 g in all"
+}
+
+test "a finger scrolls to the last of fifty tools on a phone" {
+  set_time_limit(120s)
+  tab = with_fifty_tools()
+  tab.resize(360, 740)
+  tab.tap("Kept tools")
+  panel = role(:dialog)
+  box = tab.bounding_box(panel)
+  for _ in 0..12 {
+    tab.finger_down(css(".floating-panel"), 100.0, box.height - 20.0)
+    tab.finger_move(css(".floating-panel"), 100.0, 20.0)
+    tab.finger_up()
+  }
+
+  expect is_inside(tab.bounding_box(css(".kept li:last-child")), box)
+  expect not tab.overflows_horizontally(panel)
 }

@@ -23,7 +23,7 @@ pub table Mode | label: Str {
 }
 
 // A tool is built upright, and seen a little from above and to one side.
-const on_bench = turn_by(vector(0.4, 0.0, 0.0)).times(turn_by(vector(0.0, -0.55, 0.0)))
+pub const on_bench = turn_by(vector(0.4, 0.0, 0.0)).times(turn_by(vector(0.0, -0.55, 0.0)))
 
 pub var mode = Mode.spinning
 pub var shown = Model.of(sharing.opening_tool())

@@ -36,7 +36,7 @@ fn change_every_way(tab: BrowserTab, check: fn()) {
     ["Cut off"],
     ["Undo"],
     ["Redo"],
-    ["Earlier tools", "9 rods, 565 g"],
+    ["Kept tools", "9 rods, 565 g"],
     ["Spin it", "My tool"],
   ] {
     click_each(tab, presses)

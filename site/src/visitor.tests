@@ -22,6 +22,15 @@ pub fn click_each(tab: BrowserTab, labels: [Str]) {
   for label in labels { tab.click(label) }
 }
 
+// Opens the list of kept tools, reads it and closes it.
+pub fn listed(tab: BrowserTab) -> Text {
+  if tab.is_disabled("Kept tools") { return "" }
+  tab.click("Kept tools")
+  entries = shown(tab, ".kept .choose")
+  tab.press("escape")
+  entries
+}
+
 // The color at a point that's measured from a ball's center, in radii, with y going up.
 pub fn on_ball(tab: BrowserTab, canvas: Str, x: F64, y: F64) -> (Int, Int, Int) {
   box = tab.bounding_box(css(canvas))

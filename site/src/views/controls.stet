@@ -1,12 +1,10 @@
 // The controls for choosing a tool, throwing it, and slowing or stopping time.
 import icons { Icon }
-import widgets/menus
 import ../orbit { Pace }
-import ../rules/inertia { Inertia }
 import ../rules/presets { Preset }
 import ../rules/throws { Throw, max_rpm }
-import ../rules/tool { Tool }
 import ../workshop
+import ./kept_tools { KeptTools }
 
 pub view Toolbox() {
   <div class="toolbox" role="group" aria-label="Tools">
@@ -27,23 +25,8 @@ pub view Toolbox() {
     >
       "My tool"
     </button>
-    <EarlierTools/>
+    <KeptTools/>
   </div>
-}
-
-view EarlierTools() {
-  <menus.Menu class="small" disabled={workshop.mine.size < 2}>
-    view label() { "Earlier tools" }
-    for i, built in workshop.mine key i {
-      if i > 0 {
-        <menus.MenuItem on.click={workshop.load_mine(built)}>{summary(built)}</menus.MenuItem>
-      }
-    }
-  </menus.Menu>
-}
-
-fn summary(built: Tool) -> Text {
-  "{built.rod_count().with_noun("rod", "rods")}, {Inertia.of(built).grams.with_commas()} g"
 }
 
 pub view ThrowSettings() {
