@@ -1,5 +1,5 @@
 // Nothing that a viewer builds is lost.
-import test_tabs { BrowserTab, wait }
+import test_tabs { BrowserTab, css, wait }
 import ./visitor { arrive, click_each, listed, shown }
 
 with test_tabs
@@ -77,6 +77,39 @@ test "the one tool that the page used to keep is still kept" {
   click_each(tab, ["Build your own", "50 g"])
   tab.reload()
   expect_own_tool_kept(tab)
+}
+
+test "so is the plain list that it kept after that, in the same order" {
+  set_time_limit(120s)
+  tab = arrive()
+  tab.store(:local, "my-tool", `"u2d"`)
+  list = `{"recipes":["ud","u3d","ud","uudd"]}`
+  tab.store(:unsent, "my-tools", list)
+  tab.reload()
+  expect listed(tab) == "2 rods, 35 g | 1 rod, 20 g | 1 rod, 215 g | 1 rod, 20 g"
+  click_each(tab, ["Build your own", "50 g"])
+  expect tab.stored(:unsent, "my-tools") == list
+
+  // A tab that's still running the older page can't erase anything.
+  tab.store(:unsent, "my-tools", `{"recipes":[]}`)
+  tab.reload()
+  expect listed(tab) == "7 rods, 440 g | 2 rods, 35 g | 1 rod, 20 g | 1 rod, 215 g | 1 rod, 20 g"
+}
+
+test "of two tools that look alike, a change replaces the one that was chosen" {
+  set_time_limit(120s)
+  tab = with_own_tool()
+  click_each(tab, ["Jack", "50 g", "Start over", "Up", "200 g", "Kept tools"])
+  tab.click(css(".kept li:nth-child(3) .choose"))
+  tab.click("Left")
+  expect listed(tab) == "2 rods, 230 g | 1 rod, 215 g | 6 rods, 710 g"
+}
+
+test "a tool that I've come back to is still kept once, however far I undo" {
+  set_time_limit(120s)
+  tab = with_own_tool()
+  click_each(tab, ["Jack", "My tool", "Left", "Undo", "Undo", "Undo", "Undo"])
+  expect listed(tab) == "1 rod, 20 g"
 }
 
 test "if the browser has no room, the page says so, and keeps my tools until it's closed" {

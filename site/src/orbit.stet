@@ -45,8 +45,8 @@ pub fn load(built: Tool) {
   claim identical(@shown.tool, built)
   claim starts_afresh(@motion, @shown)
 
-  @shown = Model.of(built)
   sharing.update_address(built)
+  @shown = Model.of(built)
   match @mode {
     :spinning => spin_about(:middle)
     :building => launch(throws.at_rest(@shown.axes, @motion.attitude))

@@ -1,16 +1,17 @@
 // The changes that a viewer makes to the tool, and their history.
-import storage
 import extra/undo
+import ./kept { Kept }
 import ./orbit
 import ./rules/bearings
 import ./rules/grid { Cell, Direction }
+import ./rules/rack { Entry }
 import ./rules/recipe
-import ./rules/shelf { Shelf }
 import ./rules/tool { Bolt, Tool }
 
 // `choice` counts the tools that have been chosen, so it's the same for each stage of one tool.
-// `shelved` is the recipe that this stage has on the shelf.
-data Origin { choice: Int = 0, shelved: Text? = none }
+// `entry` is what this stage had on the rack. A tool that's never been changed has
+// none.
+data Origin { choice: Int = 0, entry: Entry? = none }
 
 data Version { tool: Tool, selected: Cell, origin: Origin }
 
@@ -20,14 +21,7 @@ var origin = Origin {}
 
 tested claim orbit.shown.tool.has(@selected)
 
-// The page once kept just one tool, which becomes the first on the shelf.
-live only_tool = storage.slot("my-tool", Text())
-live first_shelf = Shelf([@only_tool.value].filter(spelling => not spelling.is_empty()))
-live saved = storage.slot("my-tools", @first_shelf, area: :unsent)
 live current = Version { tool: orbit.shown.tool, selected: @selected, origin: @origin }
-
-// The viewer's own tools, with the latest first.
-pub live mine = @saved.value.recipes.reversed().filter_map(recipe.build)
 
 pub fn select(cell: Cell) { @selected = cell }
 
@@ -60,28 +54,31 @@ pub fn remove_selected() {
 
 pub fn load(built: Tool) { choose(built, none) }
 
-pub fn load_mine(built: Tool) {
-  choose(built, @saved.value.recipes.last_where(spelling => recipe.build(spelling) == built))
-}
+pub fn load_mine(mine: Kept) { choose(mine.tool, mine.entry) }
 
 pub fn step_back() {
   var version = copy @current
-  if @history.undo(edit version) { show(version) }
+  if @history.undo(edit version) { revisit(version) }
 }
 
 pub fn step_forward() {
   var version = copy @current
-  if @history.redo(edit version) { show(version) }
+  if @history.redo(edit version) { revisit(version) }
 }
 
-fn choose(built: Tool, shelved: Text?) {
-  if built == @current.tool { return show(Version { ..@current, selected: Cell {} }) }
-  change_to(built, Cell {}, Origin { choice: @origin.choice + 1, shelved })
+fn choose(built: Tool, entry: Entry?) {
+  // A kept tool may look just like the one that's shown, and still be another.
+  is_another = entry is some(chosen) and not chosen.matches(@origin.entry)
+  if built == @current.tool and not is_another {
+    return show(Version { ..@current, selected: Cell {} })
+  }
+
+  change_to(built, Cell {}, Origin { choice: @origin.choice + 1, entry })
 }
 
 fn rework(built: Tool, joint: Cell) {
   if built == @current.tool { return }
-  change_to(built, joint, Origin { ..@origin, shelved: recipe.spell(built) })
+  change_to(built, joint, keep_stage(recipe.spell(built)))
 }
 
 fn change_to(built: Tool, joint: Cell, new_origin: Origin) {
@@ -89,13 +86,24 @@ fn change_to(built: Tool, joint: Cell, new_origin: Origin) {
   show(Version { tool: built, selected: joint, origin: new_origin })
 }
 
-fn show(version: Version) {
-  (from, to) = (copy @origin, version.origin)
-  if from.choice == to.choice and from.shelved != to.shelved {
-    @saved.change(it => it.replace(from.shelved, to.shelved))
+// Going to another stage of the same tool is a change to it, but going to another tool isn't.
+fn revisit(version: Version) {
+  if version.origin.choice != @origin.choice { return show(version) }
+  show(Version { ..version, origin: keep_stage(version.origin.entry?.recipe) })
+}
+
+// Keeps a new stage of the tool in place of this one. It's none if a first change is being undone.
+fn keep_stage(spelling: Text?) -> Origin {
+  if spelling is some(stage) {
+    return Origin { ..@origin, entry: kept.keep(stage, @origin.entry) }
   }
 
-  @origin = to
+  kept.forget(@origin.entry)
+  Origin { ..@origin, entry: none }
+}
+
+fn show(version: Version) {
+  @origin = version.origin
   @selected = version.selected
   orbit.load(version.tool)
 }

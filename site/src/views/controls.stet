@@ -1,5 +1,6 @@
 // The controls for choosing a tool, throwing it, and slowing or stopping time.
 import icons { Icon }
+import ../kept
 import ../orbit { Pace }
 import ../rules/presets { Preset }
 import ../rules/throws { Throw, max_rpm }
@@ -19,9 +20,9 @@ pub view Toolbox() {
     }
     <button
       class="small"
-      aria-pressed={workshop.mine.first() == orbit.shown.tool}
-      disabled={workshop.mine.is_empty()}
-      on.click={if workshop.mine.first() is some(built) { workshop.load_mine(built) }}
+      aria-pressed={kept.tools.first()?.tool == orbit.shown.tool}
+      disabled={kept.tools.is_empty()}
+      on.click={if kept.tools.first() is some(mine) { workshop.load_mine(mine) }}
     >
       "My tool"
     </button>

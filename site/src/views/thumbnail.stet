@@ -21,12 +21,19 @@ pub view Thumbnail(built: Tool) {
     // The largest bolts are drawn first, so that they can't hide the others.
     for joint in built.joints().sorted_by(joint => -joint.bolt.grams) key joint.cell {
       at = seen(joint.cell) - center
-      <circle class="bolt-{joint.bolt.name}" cx={at.x} cy={-at.y} r={joint.bolt.radius * bolt_scale}/>
+      <circle
+        class="bolt-{joint.bolt.name}"
+        cx={at.x}
+        cy={-at.y}
+        r={joint.bolt.radius * bolt_scale}
+      />
     }
   </svg>
 }
 
-fn seen(cell: Cell) -> Vector { on_bench.rotate(vector(F64(cell.x), F64(cell.y), F64(cell.z))) }
+fn seen(cell: Cell) -> Vector {
+  on_bench.rotate(vector(F64(cell.x), F64(cell.y), F64(cell.z)))
+}
 
 // The center and the side of a square that holds the whole tool.
 fn framing(built: Tool) -> (Vector, F64) {
