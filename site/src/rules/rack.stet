@@ -62,3 +62,37 @@ pub fn Rack.remove(edit self, unwanted: Entry?) -> ignorable Entry? {
 
   @entries.remove(try @entries.find_where(entry => entry.matches(unwanted)))
 }
+
+// Returns a tool that was removed to its place, whatever has happened to the others since.
+pub fn Rack.put_back(edit self, removed: Entry) {
+  // The rack is always in order, so there's just one place where it can be.
+  claim if old @has_room_for(removed) { @entries.has(removed) }
+
+  // The tool always comes back, and no other is lost.
+  claim @entries.any(entry => entry.recipe == removed.recipe)
+  claim @entries.size == old @entries.size + 1
+  claim every entry in old @entries { @entries.has(entry) }
+
+  if @has_room_for(removed) {
+    @entries.insert(@entries.partition_point(entry => entry.changed < removed.changed), removed)
+  } else {
+    _ = @keep(removed.recipe, none)
+  }
+}
+
+// Numbers are never used twice, so this is false only if the browser's storage has been reset.
+fn Rack.has_room_for(self, removed: Entry) -> Bool {
+  removed.id <= removed.changed <= @changes
+    and @entries.all(entry => entry.id != removed.id and entry.changed != removed.changed)
+}
+
+// Deleting a tool and putting it back leaves the list as it was.
+pub proof fn put_back_undoes_remove(before: Rack, unwanted: Entry) {
+  claim after_regret(before, unwanted).entries == before.entries
+}
+
+spec fn after_regret(before: Rack, unwanted: Entry) -> Rack {
+  var after = copy before
+  if after.remove(unwanted) is some(removed) { after.put_back(removed) }
+  after
+}
