@@ -68,10 +68,13 @@ h2 small { font-size: 0.78rem; font-weight: 400; letter-spacing: 0; color: var(-
 .choices button { flex: 1; padding-inline: 0 }
 .panel [aria-pressed="true"] { background: var(--chalk); color: var(--night) }
 
-/* The list of kept tools. */
-.panel :has(> .kept) { padding: 0.5rem; scroll-padding-block: 4.5rem; overscroll-behavior: contain }
+/* The list of kept tools. It leaves room below for the notices, so that they hide none of it. */
+.kept { display: flex; flex-direction: column; gap: 0.25rem; width: 24rem; max-height: calc(100dvh - 9rem); margin: 0.75rem auto auto; padding: 0.5rem }
+main:has(.kept) .toasts { max-height: 7rem !important; overflow-y: auto !important }
 .panel .kept * { scroll-margin-top: 0 }
-.kept { display: grid; gap: 0.25rem; margin: 0; padding: 0; list-style: none }
+.kept header { display: flex; justify-content: space-between; align-items: center; margin: 0 }
+.kept :is(h2, p) { padding: 0.25rem }
+.kept ul { display: grid; gap: 0.25rem; margin: 0; padding: 0.25rem; list-style: none; overflow-y: auto; overscroll-behavior: contain; scroll-padding-block: 4.5rem }
 .kept li { display: flex; align-items: center; gap: 0.25rem; margin: 0 }
 .kept .choose { flex: 1; justify-content: start; gap: 0.75rem; height: auto; padding: 0.25rem }
 .kept .thumbnail { flex: none; width: 4rem; height: 4rem; border-radius: 0.4rem; background: var(--night) }

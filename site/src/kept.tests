@@ -1,18 +1,10 @@
 // The list of kept tools.
 import json
-import test_tabs { BoundingBox, BrowserTab, css, role }
+import test_tabs { BoundingBox, BrowserTab, css, wait }
 import ./rules/recipe
-import ./visitor { arrive, click_each, listed, shown }
+import ./visitor { arrive, listed, shown, with_three_tools }
 
 with test_tabs
-
-// Two rods in a line, two in an L, and then a changed Jack.
-fn with_three_tools() -> BrowserTab {
-  tab = arrive()
-  click_each(tab, ["Build your own", "Start over", "Up", "Up", "Start over", "Up", "Left"])
-  click_each(tab, ["Jack", "50 g"])
-  tab
-}
 
 // All that a viewer sees of an entry: its words, and the size and place of each shape in it.
 fn look_of(tab: BrowserTab, number: Int) -> Text {
@@ -106,12 +98,18 @@ test "a keyboard reaches each of fifty tools, and shows it, in a window of any s
   tab = with_fifty_tools()
   tab.resize(width, height)
   tab.press_in("Kept tools", "enter")
+  list = tab.bounding_box(css(".kept"))
   for number in 1..=50 {
-    tab.press("tab")
-    entry = css(".kept li:nth-child({number}) .choose")
-    expect tab.is_focused(entry) and is_inside(tab.bounding_box(entry), screen)
+    for button in ["choose", "delete"] {
+      tab.press("tab")
+      expect tab.is_focused(css(".kept li:nth-child({number}) .{button}"))
+    }
+
+    row = tab.bounding_box(css(".kept li:nth-child({number})"))
+    expect is_inside(row, list) and is_inside(row, screen)
   }
 
+  tab.press("shift+tab")
   tab.press("enter")
   expect tab.is_focused("Kept tools")
   tab.click("Build your own")
@@ -123,14 +121,32 @@ test "a finger scrolls to the last of fifty tools on a phone" {
   tab = with_fifty_tools()
   tab.resize(360, 740)
   tab.tap("Kept tools")
-  panel = role(:dialog)
+  panel = css(".kept")
   box = tab.bounding_box(panel)
   for _ in 0..12 {
-    tab.finger_down(css(".floating-panel"), 100.0, box.height - 20.0)
-    tab.finger_move(css(".floating-panel"), 100.0, 20.0)
+    tab.finger_down(panel, 100.0, box.height - 20.0)
+    tab.finger_move(panel, 100.0, 60.0)
     tab.finger_up()
   }
 
   expect is_inside(tab.bounding_box(css(".kept li:last-child")), box)
-  expect not tab.overflows_horizontally(panel)
+  expect not tab.overflows_horizontally(css(".kept, .kept ul"))
+}
+
+test "on a phone, the notices of many deletions hide none of the list" {
+  set_time_limit(120s)
+  tab = with_fifty_tools()
+  tab.resize(360, 740)
+  tab.tap("Kept tools")
+  for _ in 0..6 {
+    tab.tap(css(".kept li:nth-child(7) .delete"))
+
+    // Any sooner, the next tap would be ignored as half of a double one.
+    wait(600ms)
+  }
+
+  expect tab.count(css(".kept li")) == 44
+  expect not tab.bounding_box(css(".toasts")).overlaps(tab.bounding_box(css(".kept")))
+  tab.tap(css(".toast:last-child button", showing: "Put it back"))
+  expect tab.count(css(".kept li")) == 45
 }
