@@ -36,6 +36,19 @@ test "ties are shown as ties, and never flip" {
   expect flip_count(tab) == "0"
 }
 
+test "a tool with a tie says that it has no flips, however it's thrown, and the T-handle doesn't" {
+  set_time_limit(120s)
+  name = each("Wheel", "Satellite", "Jack", "T-handle")
+  tab = arrive()
+  tab.click(name)
+  for key in ["a", "b", "c", "shift+i", "j"] {
+    tab.press(key)
+    wait(400ms)
+    expect shown(tab, ".counter > *")
+      == if name == "T-handle" { "0 | flips" } else { "0 | flips | none with a tie" }
+  }
+}
+
 test "a tie that lies across the grid is shown on the right two axes, with one figure" {
   (spelling, roles, first_tied) = each(
     ("r3lu3df3", "Tied | Tied | Stable", 0),

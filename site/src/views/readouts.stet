@@ -11,7 +11,11 @@ pub view Counter() {
     <span>
       if @count == 1 { "flip" } else { "flips" }
     </span>
-    if orbit.book.interval() is some(seconds) { <small>"{seconds.to_fixed(2)} s apart"</small> }
+    if not orbit.shown.axes.resistances.has_unstable_axis() {
+      <small>"none with a tie"</small>
+    } else if orbit.book.interval() is some(seconds) {
+      <small>"{seconds.to_fixed(2)} s apart"</small>
+    }
   </p>
 }
 
