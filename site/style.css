@@ -41,6 +41,7 @@ h1, h2, p { margin: 0 }
 .scene:active { cursor: grabbing }
 .caption { bottom: 1rem; left: 1.5rem; right: 13rem; display: grid; color: var(--dim) }
 .caption strong { font-size: 1.15rem; color: var(--chalk) }
+.forecast { color: var(--chalk) }
 .playback { bottom: 1rem; right: 1.5rem }
 
 /* The panel of controls. */
@@ -127,6 +128,8 @@ main:has(.kept) .toasts { max-height: 7rem !important; overflow-y: auto !importa
   .counter strong { font-size: 2.25rem }
   .caption { bottom: 0.5rem; left: 1rem; right: 11.5rem; font-size: 0.78rem; line-height: 1.25 }
   .caption strong { font-size: 0.95rem }
+  /* With a forecast it reaches the ball, so the tool may pass behind its words. */
+  .caption:has(.forecast) { max-width: max-content; background: #070b14b0; box-shadow: 0 0 6px 6px #070b14b0 }
   .playback { bottom: 0.6rem; right: 0.75rem; --gap: 0.3rem }
   .panel { border-left: 0 }
   .panel * { scroll-margin-top: calc(54dvh + 1rem) }

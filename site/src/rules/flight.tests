@@ -1,5 +1,6 @@
 import math { pi, tau }
 import ./behavior { Behavior }
+import ./forecast
 import ./geometry { degrees_between, no_turn, vector }
 import ./inertia { Inertia }
 import ./presets { Preset }
@@ -140,16 +141,40 @@ test "an antenna brings every ready-made tool to a flat spin" {
   expect flight.energy().is_near(flat_energy, 1e-4 * flat_energy)
 }
 
+// The final speed in rpm and the longest wait in seconds, read back from the page's own words.
+fn promised(flight: Flight) -> (F64, F64) {
+  sentence = forecast.sentence(flight)
+  [.., speed, "rpm.", "That", "takes", count, unit, "at", "most."] = sentence.words().list() else {
+    panic("that's no forecast")
+  }
+
+  size = match unit {
+    "seconds" => 1.0
+    "minutes" => 60.0
+    "hours" => 3600.0
+    else => panic("that's no unit")
+  }
+
+  (
+    speed.to_float() else panic("that's no speed"),
+    (count.to_float() else panic("that's no time")) * size,
+  )
+}
+
 // A tool can only tip over as fast as its momentum allows, so its own clock is the time that one
 // turn of its final twirl takes.
 fn expect_to_settle(start: Flight) {
   var flight = copy start
   flight.set_antenna(true)
   (momentum, most) = (flight.momentum.length(), flight.axes.resistances.most)
+  (rpm, longest_wait) = promised(flight)
   while Behavior.of(flight) != :settled {
-    expect flight.seconds < 30.0 * tau * most / momentum
-    fly(edit flight, 1)
+    for _ in 0..48 { flight.step() }
+    expect flight.seconds < 30.0 * tau * most / momentum and flight.seconds < longest_wait
   }
+
+  // Two digits are within 5% of any number.
+  expect (flight.own_spin().length() * 60.0 / tau).is_near(rpm, 0.055 * rpm)
 
   // It's as flat and steady as the page says, and stays so.
   flips = flight.flips.count
@@ -177,6 +202,11 @@ test "so does any flick" (additions: List<Addition>, x: i8, y: i8, z: i8) {
   set_time_limit(120s)
   spin = vector(F64(x), F64(y), F64(z) + 0.5).scale(100.0)
   expect_to_settle(throws.flicked(Axes.of(Inertia.of(lump(additions))), no_turn, spin))
+}
+
+test "so does the slowest throw" {
+  set_time_limit(120s)
+  expect_to_settle(thrown(each(Preset.all).build(), Throw { rank: each(Rank.all), rpm: 10 }))
 }
 
 test "so does a slender tool that's spun about its length" {

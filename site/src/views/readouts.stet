@@ -1,6 +1,7 @@
 // The figures that follow a flight.
 import ../orbit
 import ../rules/behavior { Behavior }
+import ../rules/forecast
 import ../rules/gauges
 
 pub view Counter() {
@@ -41,7 +42,12 @@ pub view Caption() {
     caption(Behavior.of(orbit.motion))
   }
 
-  <p class="caption" role="status"><strong>{@words.0}</strong><span>{@words.1}</span></p>
+  <p class="caption" role="status">
+    <strong>{@words.0}</strong><span>{@words.1}</span>
+    if @words == caption(:draining) {
+      <span class="forecast">{forecast.sentence(orbit.motion)}</span>
+    }
+  </p>
 }
 
 pub view Gauges() {
