@@ -79,7 +79,8 @@ main:has(.kept) .toasts { max-height: 7rem !important; overflow-y: auto !importa
 .kept li { display: flex; align-items: center; gap: 0.25rem; margin: 0 }
 .kept .choose { flex: 1; justify-content: start; gap: 0.75rem; height: auto; padding: 0.25rem }
 .kept .thumbnail { flex: none; width: 4rem; height: 4rem; border-radius: 0.4rem; background: var(--night) }
-.thumbnail line { stroke: #a9b6c9; stroke-width: 2px; vector-effect: non-scaling-stroke }
+.thumbnail * { stroke: var(--night); stroke-width: 0.75px; vector-effect: non-scaling-stroke }
+.thumbnail line { stroke: #a9b6c9; stroke-width: 2px }
 .bolt-bare { fill: var(--chalk) }
 .bolt-small { fill: #ffe9a3 }
 .bolt-medium { fill: #e8b23a }
