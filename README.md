@@ -27,7 +27,7 @@ The proofs are about calls that return, so none rules out a panic. Those about t
 **Untouched, the tool keeps its angular momentum.** The momentum is what's stored, and the spin is worked out from it.
 
 - Proved: no method of a flight changes its stored momentum by a single bit, or takes back a flip. The page keeps both through a step of time, a pause, a change of pace, the antenna's switch, and a pointer that lifts or is canceled without having caught the tool.
-- Checked by the compiler: a new flight can start only from the ways of touching the tool that app.stet lists. Those are a drag, a shortcut, the two sliders, the Spin buttons, choosing or editing a tool, changing tabs, and opening the page. Only orbit.stet can replace a flight. That doesn't stop a new function there from putting back an earlier flight.
+- Checked by the compiler: a new flight can start only from the ways of touching the tool that app.stet lists. Those are a drag, a shortcut, the two sliders, the Spin buttons, choosing or editing a tool, changing tabs, and opening the page. In the list of kept tools, only choosing one can, so opening it, deleting and putting back can't. Only orbit.stet can replace a flight. That doesn't stop a new function there from putting back an earlier flight.
 - Only tested: that a click or a passing pointer doesn't catch the tool, and that the tool moves as its momentum says. On generated tools, thrown or flicked, the momentum measured from how each rod and bolt moves is within 0.1% of it, and the energy holds as well. A flailing antenna borrows up to 3% of the momentum until the tool settles. The gauges are within 0.05% of the momentum and 0.5% of the energy, for a tool of any weight.
 
 **Each reversal adds exactly one to the flip count.** A reversal is the unstable axis going from within 45° of the momentum to within 45° of its opposite, or back. A smaller swing is a wobble. A tool with a tie has no unstable axis, so it counts no flips, even if it goes end over end, and "none with a tie" stands under its count. Catching or throwing the tool starts the count again.
@@ -37,16 +37,18 @@ The proofs are about calls that return, so none rules out a panic. Those about t
 
 **A throw spins the tool about the axis that it names, and a flick spins it the way that it was dragged.** About a stable axis and with no antenna, it never strays further than its aim was off. A canceled drag leaves the tool at rest, and with several fingers it's held until the last one lifts. All of this is only tested.
 
-**With the antenna on, any tool settles.** It takes at most thirty turns of its final twirl. "Settled" means that from then on the momentum stays within 1° of flat, and the spin within 3° of the momentum. This is only tested, on generated tools, the slenderest ones, near ties and perfect spins.
+**With the antenna on, any tool settles.** It takes at most thirty turns of its final twirl, and so no longer than the page says. "Settled" means that from then on the momentum stays within 1° of flat, and the spin within 3° of the momentum. This is only tested, on generated tools, the slenderest ones, near ties and perfect spins.
 
-A slender tool doesn't settle any sooner, since the antenna may borrow only 3% of the momentum. So while the page says "Losing energy", it gives the final twirl's speed to two significant digits, and the time that thirty turns of it take at 1×. That's rounded up, to seconds if it's under two minutes, to minutes if it's under two hours, and otherwise to hours. It isn't a countdown, and holds still for the whole flight, at any pace.
+A slender tool doesn't settle any sooner, since the antenna may borrow only 3% of the momentum. So while the page says "Losing energy", it gives the final twirl's speed to two significant digits, and the time that thirty turns of it take at 1×. That's rounded up, to seconds if it's under two minutes, to minutes if it's under two hours, and otherwise to hours. It isn't a countdown, and holds still for the whole flight, at any pace. It's proved that those words depend only on the momentum and the axes, which a flight never changes. The figures are only tested.
 
 **Deleting one tool, putting it back or working on it never loses another.** Delete removes just its own entry, at once and in every tab, even if another is just like it. A notice offers "Put it back", which returns it to its place in the list. Neither touches what's in the cabin or on the bench. A later change to a deleted tool, including Undo or Redo, keeps it anew and replaces no other entry.
 
-- Proved: a change to the list of kept tools adds the changed one as the latest, and drops no recipe but the one that it's told to replace.
-- Only tested: that the page names the right one to replace, through edits, undo, links, reloads and a second tab, and that the list is saved. Undo lasts until the page is closed or reloaded. If two tabs save within a few milliseconds, one change may be lost.
+Undoing a tool's first change still leaves nothing, since the tool is then the ready-made or linked one again. Each deletion has its own notice, which lasts ten seconds, and F8 goes to the newest.
 
-It's also proved that a tool is always in one piece, with no two joints in the same place, that a rod is accepted just when there's room for it, and that a bolt changes only its own joint. Cuts, undo and links are only tested, as is that the order of the rods makes no difference to a tool. So are all that the page draws or prints, and which handler each control calls.
+- Proved: keeping a change adds that tool as the latest, and drops only the entry that it's told to replace, and only if no other tab has changed that. Deleting drops just the entry that it's told to. Putting one back drops none, and straight after a deletion it leaves the list as it was. Tools that the page kept before come over in their order.
+- Only tested: that the page names the right entry, through edits, undo, twins, links, reloads and a second tab, that a tool finds its place after other changes, and that the list is read and saved. So are the pictures, and reaching fifty tools by keyboard and on a phone. Undo lasts until the page is closed or reloaded. If two tabs save within a few milliseconds, one change may be lost.
+
+It's also proved that a tool is always in one piece, with no two joints in the same place, that a rod is accepted just when there's room for it, and that a bolt changes only its own joint. Cuts, undo, links and the address are only tested, as is that the order of the rods makes no difference to a tool. So are all that the page draws or prints, and which handler each control calls.
 
 ## What's simplified
 
@@ -54,6 +56,6 @@ The antenna is a model of lost energy, and not of a wire. It weighs nothing, dra
 
 ## The code
 
-In site/src, rules/ has the physics and its claims, with no vars or views, and rules/proofs/ has the longer lemmas. draw/ paints the canvases, and views/ has the markup. The state is in orbit.stet (the flight), workshop.stet (edits) and hand.stet (the pointer), and timekeeper.stet steps the flight.
+In site/src, rules/ has the physics and its claims, with no vars or views, and rules/proofs/ has the longer lemmas. draw/ paints the canvases, and views/ has the markup. The state is in orbit.stet (the flight), workshop.stet (edits), kept.stet (the kept tools) and hand.stet (the pointer), and timekeeper.stet steps the flight.
 
-The page uses Stet's look, icons, tabs, menus, toasts, shortcuts, gestures and undo. It leaves out extra/zoomable, which pans a flat picture, since a drag here turns the tool and the view always fits it.
+The page uses Stet's look, icons, tabs, dialog, toasts, shortcuts, gestures and undo. It leaves out extra/zoomable, which pans a flat picture, since a drag here turns the tool and the view always fits it. The kept tools aren't in one of widgets/menus, since a menu's item can't hold a Delete and a popover hides the notices, or in extra/data_table, since they have one order and no columns.
