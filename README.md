@@ -45,8 +45,8 @@ A slender tool doesn't settle any sooner, since the antenna may borrow only 3% o
 
 Undoing a tool's first change still leaves nothing, since the tool is then the ready-made or linked one again. Each deletion has its own notice, which lasts ten seconds, and F8 goes to the newest.
 
-- Proved: keeping a change adds that tool as the latest, and drops only the entry that it's told to replace, and only if no other tab has changed that. Deleting drops just the entry that it's told to. Putting one back drops none, and straight after a deletion it leaves the list as it was. Tools that the page kept before come over in their order.
-- Only tested: that the page names the right entry, through edits, undo, twins, links, reloads and a second tab, that a tool finds its place after other changes, and that the list is read and saved. So are the pictures, and reaching fifty tools by keyboard and on a phone. Undo lasts until the page is closed or reloaded. If two tabs save within a few milliseconds, one change may be lost.
+- Proved: keeping a change adds that tool as the latest, and drops only the entry that it's told to replace, and only if no other tab has changed that. Deleting drops just the entry that it's told to. Putting one back drops none, and straight after a deletion it leaves the list as it was.
+- Only tested: that the page names the right entry, through edits, undo, twins, links, reloads and a second tab, that a tool finds its place after other changes, that the list is saved, and that tools which an earlier version of the page kept are still there, in the same order. So are the pictures, and reaching fifty tools by keyboard and on a phone. Undo lasts until the page is closed or reloaded. If two tabs save within a few milliseconds, one change may be lost.
 
 It's also proved that a tool is always in one piece, with no two joints in the same place, that a rod is accepted just when there's room for it, and that a bolt changes only its own joint. Cuts, undo, links and the address are only tested, as is that the order of the rods makes no difference to a tool. So are all that the page draws or prints, and which handler each control calls.
 

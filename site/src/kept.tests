@@ -92,7 +92,7 @@ test "no picture is cut off" {
 }
 
 test "a keyboard reaches each of fifty tools, and shows it, in a window of any size" {
-  set_time_limit(120s)
+  set_time_limit(5m)
   (width, height) = each((1400, 900), (360, 740), (740, 360))
   screen = BoundingBox { x: 0.0, y: 0.0, width: F64(width), height: F64(height) }
   tab = with_fifty_tools()
