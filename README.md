@@ -3,10 +3,11 @@
 Spin a handle in weightlessness and it turns around by itself, again and again. On this page you can build any lump from rods and bolts, throw it, and see why.
 
 - **Throw it.** Press Spin beside an axis, or drag across the cabin to catch the tool and let go to flick it. The keys A, B and C throw, and P pauses. I, J, K and L catch the tool and turn it, and with Shift they flick it. "Aim off by" is the angle from the axis to the spin or to the momentum, whichever is further off.
-- **Watch it.** The white arrow is the angular momentum. The yellow light is the spin, which leaves its path on a glass ball that turns with the tool. Below are the same ball held still, and a chart of the flips.
+- **Watch it.** The white arrow is the angular momentum. The yellow light is the spin, which leaves its path on a glass ball that turns with the tool. A chart follows the flips.
+- **Map it.** The same ball, held still, is a map of the paths that the spin can follow, and it's shaded where a throw flips. Drag it or use the arrow keys to turn it. Click a spot or type its Tilt and Bearing, read its outlook, and press "Throw from here". Speed then throws again from that flight's spot, until the tool is touched in another way.
 - **Drain it.** Switch on the floppy antenna, and the wobble dies away into a flat twirl. At 70 rpm, the T-handle takes up to half a minute. A slender tool that's spun about its length takes minutes or more, so try a higher speed and 4×.
 - **Build it.** Pick a joint, click a + to add a rod, and choose a bolt. A tool has up to 40 rods, on a grid that reaches five rods each way. Each one that you change is kept in your browser, and "Kept tools" lists them all, the latest first, each with a small picture. "My tool" is the latest.
-- **Share it.** Any tool can be copied as a link. An address that came with a tool in it, even a broken one, follows each change of the tool that's shown, and adds nothing to the browser's history. A bare address stays bare.
+- **Share it.** Any tool can be copied as a link. An address that came with a tool in it, even a broken one, follows each change of the tool that's shown, and adds nothing to the browser's history. A bare address stays bare. A link to a throw adds the picked spot, the speed and the antenna, and the address keeps those until the tool changes.
 
 It's written in Stet, whose pages are experimental, and it has been tried only in Chromium.
 
@@ -36,6 +37,14 @@ The proofs are about calls that return, so none rules out a panic. Those about t
 - Only tested: the geometry that gives that direction, the timing, and the numbers on the chart. Generated flicks are counted a second way, from the cabin, and four tools each make fifty flips in step with the textbook's formula.
 
 **A throw spins the tool about the axis that it names, and a flick spins it the way that it was dragged.** About a stable axis and with no antenna, it never strays further than its aim was off. A canceled drag leaves the tool at rest, and with several fingers it's held until the last one lifts. All of this is only tested.
+
+**What the map says is what happens.** With no antenna, unless it's too close to call, the spin stays within 1° of the marked path, and flips just if the outlook says so. Every interval is within 1% of the outlook's, or 0.01 s if that's more. It's too close to call only where one degree more or less, in either field, would cross a dividing line or the shading's edge.
+
+**A tool has dividing lines and shading just when it has no tie,** however nearly it ties.
+
+**Picking, typing, turning the map and copying a link never change a flight's momentum or count.**
+
+**A link to a throw makes that throw.** If a figure is missing, or is one that its control couldn't give, the tool gets its usual throw, with a notice. A broken tool's throw is ignored.
 
 **With the antenna on, any tool settles.** It takes at most thirty turns of its final twirl, and so no longer than the page says. "Settled" means that from then on the momentum stays within 1° of flat, and the spin within 3° of the momentum. This is only tested, on generated tools, the slenderest ones, near ties and perfect spins.
 
