@@ -57,12 +57,13 @@ pub fn Axes.momentum_for(self, spin: Vector) -> Vector {
 
 // Scales the part of a vector that lies along each axis.
 pub fn Axes.stretch(self, original: Vector, factor: fn(Rank) -> F64) -> Vector {
-  var total = geometry.zero
-  for rank in Rank.all {
-    axis = @direction(rank)
-    total += axis.scale(axis.dot(original) * factor(rank))
-  }
+  @blend(rank => @direction(rank).dot(original) * factor(rank))
+}
 
+// The vector that has these parts along the axes.
+pub fn Axes.blend(self, part: fn(Rank) -> F64) -> Vector {
+  var total = geometry.zero
+  for rank in Rank.all { total += @direction(rank).scale(part(rank)) }
   total
 }
 

@@ -3,6 +3,7 @@ import ./behavior { Behavior }
 import ./forecast
 import ./geometry { degrees_between, no_turn, vector }
 import ./inertia { Inertia }
+import ./map_spot { MapSpot }
 import ./presets { Preset }
 import ./ranking { Resistances }
 import ./samples { Addition, lump, momentum_of_parts, spelled }
@@ -244,6 +245,19 @@ test "so does any spin, however nearly B and C tie" (least: u8, gap: u8, y: i8, 
 test "so does a perfect spin about any axis" {
   axes = Axes.of(Inertia.of(Preset.handle.build()))
   expect_to_settle(throws.flicked(axes, no_turn, axes.direction(each(Rank.all)).scale(9.0)))
+}
+
+test "so does a throw from any spot on the map" (additions: List<Addition>, spot: MapSpot) {
+  set_time_limit(120s)
+  expect_to_settle(throws.from_spot(Axes.of(Inertia.of(lump(additions))), spot, 150))
+}
+
+// Rounding alone decides which way these tip.
+test "so does a throw from the very end of A, or from beside B, even with a tie" {
+  set_time_limit(120s)
+  (tilt, bearing) = each((90, 0), (90, 180), (1, 0), (179, 90), (45, 0))
+  built = each(Preset.all.map(preset => preset.build()) + [spelled("b3r3d")])
+  expect_to_settle(throws.from_spot(Axes.of(Inertia.of(built)), MapSpot { tilt, bearing }, 150))
 }
 
 // This one's lean dips under 1° and swells again, before it's under for good.

@@ -4,6 +4,7 @@ import extra/space
 import ./axes { Axes }
 import ./flight { Flight }
 import ./geometry { Turn, Vector, vector }
+import ./map_spot { MapSpot }
 import ./ranking { Rank, Resistances }
 
 pub const max_rpm = 150
@@ -21,8 +22,19 @@ const line_of_throw = vector(0.94, 0.2, 0.28).normalize_or_zero()
 pub fn aimed(axes: Axes, throw: Throw) -> Flight {
   claim identical(result.axes, axes) and result.flips.count == 0
 
-  heading = heading_for(axes, throw)
-  strength = radians_a_second(throw.rpm) / axes.spin_for(heading).length()
+  across_cabin(axes, heading_for(axes, throw), throw.rpm)
+}
+
+// Spins the tool exactly along a spot on the map.
+pub fn from_spot(axes: Axes, spot: MapSpot, rpm: Rpm) -> Flight {
+  claim identical(result.axes, axes) and result.flips.count == 0
+
+  across_cabin(axes, axes.momentum_for(spot.direction(axes)).normalize_or_zero(), rpm)
+}
+
+// `heading` is the momentum's direction, in the tool's own frame.
+fn across_cabin(axes: Axes, heading: Vector, rpm: Rpm) -> Flight {
+  strength = radians_a_second(rpm) / axes.spin_for(heading).length()
   attitude = space.Quat.rotation_between(heading, line_of_throw) else panic("neither is zero")
   Flight(axes, attitude, line_of_throw.scale(strength))
 }

@@ -52,3 +52,14 @@ test "a throw about an unstable axis turns it right around" {
   while motion.flips.count == 0 and motion.seconds < 60.0 { motion.step() }
   expect motion.flips.count == 1 and misses(motion, :middle).1 > 135.0
 }
+
+test "any tool spins exactly along the spot that it's thrown from, at the speed that was set" (
+  additions: List<Addition>,
+  spot: MapSpot,
+  rpm: Rpm,
+) {
+  axes = Model.of(lump(additions)).axes
+  spin = from_spot(axes, spot, rpm).own_spin()
+  expect degrees_between(spin, spot.direction(axes)) < 1e-6
+  expect (spin.length() * 60.0 / tau).is_near(F64(rpm), 1e-6)
+}
