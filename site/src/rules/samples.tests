@@ -1,7 +1,9 @@
 // Tools of every shape, and a plain way to measure them.
+import ./axes { Axes }
 import ./geometry { Vector }
 import ./grid { Direction }
 import ./inertia { Inertia }
+import ./ranking { Resistances }
 import ./recipe
 import ./tool { Bolt, Tool }
 
@@ -38,4 +40,35 @@ pub fn momentum_of_parts(built: Tool, spin: Vector) -> Vector {
   }
 
   total
+}
+
+// Axes with made-up resistances, since generated tools seldom nearly tie. B is off A or off C by
+// anything from a tenth to a billionth, and A is as little as a ten-thousandth of C.
+pub data NearTie { is_near_least: Bool, slenderness: u8, nearness: u8 }
+
+pub fn NearTie.axes(self) -> Axes {
+  gap = 10.0.pow(-1.0 - F64(@nearness) / 32.0)
+  resistances = if @is_near_least {
+    least = 0.5 + F64(@slenderness) / 700.0
+    Resistances { least, middle: least * (1.0 + gap), most: 1.0 }
+  } else {
+    // No axis of a real tool has more resistance than the other two together.
+    least = 0.85 * 10.0.pow(-F64(@slenderness) / 64.0)
+    Resistances { least, middle: 1.0 - min(gap, least), most: 1.0 }
+  }
+
+  Axes { ..Axes.of(Inertia.of(spelled("1ld2urruf3"))), resistances }
+}
+
+// How far a unit vector is from the nearest of a path's straight pieces, in degrees.
+pub fn degrees_off(path: [Vector], spin: Vector) -> F64 {
+  var nearest = (path[0] - spin).length()
+  for i in 1..path.size {
+    piece = path[i] - path[i - 1]
+    if piece.length_squared() == 0.0 { continue }
+    share = ((spin - path[i - 1]).dot(piece) / piece.length_squared()).clamp(0.0, 1.0)
+    nearest = min(nearest, (path[i - 1].mix(path[i], share) - spin).length())
+  }
+
+  nearest.to_degrees()
 }
