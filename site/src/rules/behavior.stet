@@ -10,7 +10,7 @@ const slight_wobble = 3.0
 const slight_lean = 1.0
 
 // If the best alignment is this close to lining up, the size of a step decides whether it does.
-const too_close_to_call = 0.002
+pub const too_close_to_call = 0.002
 
 pub type Behavior =
   | resting

@@ -35,3 +35,9 @@ pub fn MapSpot.part_along(self, rank: Rank) -> F64 {
 fn cosine(degrees: Int) -> F64 {
   if degrees.floor_mod(180) == 90 { 0.0 } else { F64(degrees).to_radians().cos() }
 }
+
+// The spots that are one degree more or less in one field.
+pub fn MapSpot.neighbors(self) -> List<MapSpot> {
+  [-1, 1].filter_map(step => MapSpot { ..self, tilt: try Tilt.of(@tilt + step) })
+    + [-1, 1].map(step => MapSpot { ..self, bearing: (@bearing + step).floor_mod(360) })
+}
