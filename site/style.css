@@ -15,7 +15,7 @@ body { margin: 0; background: var(--night) }
 
 main {
   display: grid;
-  grid-template: "stage panel" minmax(0, 1fr) "instruments panel" auto / minmax(0, 1fr) 23rem;
+  grid-template: "stage map panel" minmax(0, 1fr) "chart map panel" auto / minmax(0, 1fr) auto auto;
   height: 100dvh;
   min-height: 34rem;
   background: var(--panel);
@@ -24,9 +24,10 @@ main {
 }
 
 h1, h2, p { margin: 0 }
+.deck { display: contents }
 
 /* The stage is two canvases, with words laid over their corners. */
-.stage { position: relative; overflow: hidden; user-select: none }
+.stage { grid-area: stage; position: relative; overflow: hidden; user-select: none }
 .stage > * { position: absolute }
 .stage > canvas { inset: 0; width: 100%; height: 100% }
 .stage > :is(hgroup, p) { pointer-events: none; text-shadow: 0 1px 8px var(--night) }
@@ -47,6 +48,7 @@ h1, h2, p { margin: 0 }
 /* The panel of controls. */
 .panel {
   grid-area: panel;
+  width: 23rem;
   padding: 0.5rem 1.25rem 1rem;
   overflow-y: auto;
   border-left: 1px solid var(--edge);
@@ -110,18 +112,20 @@ main:has(.kept) .toasts { max-height: 7rem !important; overflow-y: auto !importa
 .gauges :is(dt, small) { font-size: 0.8rem; font-weight: 400; color: var(--dim) }
 .gauges dd { margin: 0; font-size: 1.35rem; font-weight: 600; white-space: nowrap }
 
-/* The pictures below the cabin. */
-.instruments { grid-area: instruments; height: clamp(10rem, 27dvh, 16rem); display: grid; grid-template-columns: 19rem minmax(0, 1fr); border-top: 1px solid var(--edge) }
-.instrument { display: grid; grid-template: auto minmax(0, 1fr) / minmax(0, 1fr); gap: 0.5rem; min-height: 0; padding: 0.8rem 1.25rem 0.5rem }
-.instrument + .instrument { border-left: 1px solid var(--edge) }
-.instrument canvas { width: 100%; height: 100% }
-.instrument p { place-self: center }
+/* The map. Its ball takes up 88% of the canvas, and has to be 280 pixels across. */
+.map { grid-area: map; display: flex; flex-direction: column; gap: 0.7rem; width: clamp(336px, 25vw, 30rem); padding-block: 1rem; overflow-y: auto; border-left: 1px solid var(--edge) }
+.map > :not(.still) { margin-inline: 1.25rem }
+.still { flex: none; align-self: center; width: clamp(320px, 46dvh, 100%); max-width: none; aspect-ratio: 1 }
 .trace-key::before { content: "━ "; color: #ffe680 }
 
-/* On a narrow screen the cabin stays in view, and the controls scroll beneath it. */
-@media (max-width: 60rem) {
-  main { display: block; height: auto; min-height: 100dvh }
-  .stage { position: sticky; top: 0; z-index: 2; height: 54dvh; border-bottom: 1px solid var(--edge) }
+/* The chart below the cabin. */
+.instrument { grid-area: chart; display: grid; grid-template: auto minmax(0, 1fr) / minmax(0, 1fr); gap: 0.5rem; height: clamp(10rem, 27dvh, 16rem); padding: 0.8rem 1.25rem 0.5rem; border-top: 1px solid var(--edge) }
+.instrument canvas { width: 100%; height: 100% }
+.instrument p { place-self: center }
+
+/* Beside the map in a small window, the cabin is as narrow as on a phone. */
+@media (max-width: 76rem) {
+  .panel { width: 21rem }
   .stage hgroup { top: 0.75rem; left: 1rem }
   .stage h1 { font-size: 1.1rem }
   .stage hgroup p { display: none }
@@ -132,10 +136,23 @@ main:has(.kept) .toasts { max-height: 7rem !important; overflow-y: auto !importa
   /* With a forecast it reaches the ball, so the tool may pass behind its words. */
   .caption:has(.forecast) { max-width: max-content; background: #070b14b0; box-shadow: 0 0 6px 6px #070b14b0 }
   .playback { bottom: 0.6rem; right: 0.75rem; --gap: 0.3rem }
-  .panel { border-left: 0 }
-  .panel * { scroll-margin-top: calc(54dvh + 1rem) }
-  .instruments { height: auto; grid-template: 17rem 13rem / minmax(0, 1fr) }
-  .instrument + .instrument { border-left: 0 }
+}
+
+/* On a narrow screen the cabin stays in view, and the controls scroll beneath it. */
+@media (max-width: 60rem) {
+  main { display: block; height: auto; min-height: 100dvh }
+  .stage { position: sticky; top: 0; z-index: 2; height: 54dvh; border-bottom: 1px solid var(--edge) }
+  .panel, .map { width: auto; border-left: 0 }
+  :is(.panel, .map) * { scroll-margin-top: calc(54dvh + 1rem) }
+  .map { overflow: visible; border-top: 1px solid var(--edge) }
+  .still { width: 320px }
+  .instrument { height: 13rem }
+}
+
+/* If the whole ball won't fit beneath the cabin, the cabin scrolls away after the panel. */
+@media (max-width: 60rem) and (max-height: 41rem) {
+  .deck { display: block }
+  .map * { scroll-margin-top: 0 }
 }
 
 /* A phone on its side has no room for both. */

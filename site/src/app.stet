@@ -7,9 +7,10 @@ import ./timekeeper  // Its task starts with the page.
 import ./views/axis_list { AxisList }
 import ./views/builder { Builder }
 import ./views/controls { Playback, ThrowSettings, Toolbox }
-import ./views/instruments { FlipChart, StillBall }
+import ./views/flip_chart { FlipChart }
 import ./views/panel { Panel }
 import ./views/readouts { Caption, Counter }
+import ./views/spin_map { SpinMap }
 import ./views/stage { Stage }
 
 // A flight keeps its momentum and its flips, so it takes a new one to change them. These are all
@@ -29,21 +30,24 @@ claim never uses Flight.new except [
 
 view Page() {
   <main class="dark" on.keydown={keys.press(event)}>
-    <section class="stage">
-      <Stage/>
-      <hgroup>
-        <h1>"Tumbling Tools in Orbit"</h1>
-        <p>"Nothing touches it, and still it turns around."</p>
-      </hgroup>
-      <Caption/>
-      if orbit.mode == :spinning {
-        <Counter/>
-        <Playback/>
-      }
-    </section>
-    <Panel/>
+    <div class="deck">
+      <section class="stage">
+        <Stage/>
+        <hgroup>
+          <h1>"Tumbling Tools in Orbit"</h1>
+          <p>"Nothing touches it, and still it turns around."</p>
+        </hgroup>
+        <Caption/>
+        if orbit.mode == :spinning {
+          <Counter/>
+          <Playback/>
+        }
+      </section>
+      <Panel/>
+    </div>
     if orbit.mode == :spinning {
-      <div class="instruments"><StillBall/><FlipChart/></div>
+      <SpinMap/>
+      <FlipChart/>
     }
     <toasts.ToastList/>
   </main>

@@ -6,12 +6,12 @@ with test_tabs
 // Drags at 1,000 pixels a second, and keeps the button down. A drag's speed is smoothed, so this
 // goes on for long enough to reach it.
 fn sweep(tab: BrowserTab, right: F64 = 1.0, down: F64 = 0.0) {
-  tab.point_at(css(".scene"), 520.0 - right * 250.0, 350.0 - down * 250.0)
+  tab.point_at(css(".scene"), 340.0 - right * 250.0, 350.0 - down * 250.0)
   tab.pointer_down()
   for step in 1..=25 {
     wait(20ms)
     pixels = 20.0 * F64(step) - 250.0
-    tab.point_at(css(".scene"), 520.0 + right * pixels, 350.0 + down * pixels)
+    tab.point_at(css(".scene"), 340.0 + right * pixels, 350.0 + down * pixels)
   }
 }
 

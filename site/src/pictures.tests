@@ -33,12 +33,13 @@ test "the unstable axis swaps its solid end for its hollow one, while the arrow 
   }
 }
 
-// The near end of B is at (-0.522, -0.417), and the spin's glow reaches just beyond its letter.
+// The near end of B is at (-0.522, -0.417), and the spin's glow shows 12 pixels from its middle.
 test "on the still ball, the spin leaves the near end of B and comes back" {
   tab = arrive()
+  radius = 0.44 * tab.bounding_box(css(".still")).width
   for is_there in [true, false, true] {
     wait(200ms)
-    (red, _, blue) = on_ball(tab, ".still", -0.66, -0.417)
+    (red, _, blue) = on_ball(tab, ".still", -0.522 - 12.0 / radius, -0.417)
     expect (red > blue + 40) == is_there
     wait(interval - 200ms)
   }

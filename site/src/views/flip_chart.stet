@@ -1,27 +1,10 @@
-// The two pictures below the cabin.
+// The chart below the cabin.
 import browser
 import ../draw/camera { Frame }
 import ../draw/chart
 import ../draw/ink { Pen }
-import ../draw/scene
 import ../orbit
 import ./painting { keep_painted }
-
-pub view StillBall() {
-  <section class="instrument">
-    <h2>"The ball, held still" <small class="trace-key">"path of the spin"</small></h2>
-    <canvas
-      class="still"
-      role="img"
-      aria-label="The path of the spin on the glass ball"
-      on.mount={await keep_painted(element, paint_ball)}
-    ></canvas>
-  </section>
-}
-
-fn paint_ball(pen: Pen, frame: Frame) {
-  scene.draw_held_still(pen, frame, orbit.shown, orbit.book.samples)
-}
 
 pub view FlipChart() {
   <section class="instrument">
