@@ -116,6 +116,8 @@ main:has(.kept) .toasts { max-height: 7rem !important; overflow-y: auto !importa
 .map { grid-area: map; display: flex; flex-direction: column; gap: 0.7rem; width: clamp(336px, 25vw, 30rem); padding-block: 1rem; overflow-y: auto; border-left: 1px solid var(--edge) }
 .map > :not(.still) { margin-inline: 1.25rem }
 .still { flex: none; align-self: center; width: clamp(320px, 46dvh, 100%); max-width: none; aspect-ratio: 1 }
+.outlook { font-size: 1.05rem; font-weight: 600; text-align: center }
+.map input:invalid { border-color: #ff6b81; outline-color: #ff6b81 }
 .trace-key::before { content: "━ "; color: #ffe680 }
 
 /* The chart below the cabin. */

@@ -22,6 +22,7 @@ claim never uses Flight.new except [
   hand.move,
   hand.lift,
   hand.cancel,
+  spin_map.throw_from_here,
   AxisList,
   ThrowSettings,
   Toolbox,
@@ -31,7 +32,7 @@ claim never uses Flight.new except [
 view Page() {
   <main class="dark" on.keydown={keys.press(event)}>
     <div class="deck">
-      <section class="stage">
+      <section id="cabin" class="stage">
         <Stage/>
         <hgroup>
           <h1>"Tumbling Tools in Orbit"</h1>

@@ -4,9 +4,10 @@ import browser
 import ./rules/flight { Flight }
 import ./rules/geometry { Vector, turn_by, vector }
 import ./rules/logbook { Logbook }
+import ./rules/map_spot { MapSpot }
 import ./rules/model { Model }
 import ./rules/ranking { Rank }
-import ./rules/throws { Throw }
+import ./rules/throws { Rpm, Throw }
 import ./rules/tool { Tool }
 import ./rules/whip { Whip }
 import ./sharing
@@ -34,6 +35,9 @@ pub var antenna = Whip {}
 pub var pace = Pace.normal
 pub var is_paused = window.match_media("(prefers-reduced-motion: reduce)").matches
 pub var is_held = false
+
+// The spot on the map that this flight was thrown from, if it was.
+var thrown_from: MapSpot? = none
 
 // What's flying is the tool that's shown, and the chart numbers the same flips as the counter.
 tested claim @motion.axes == @shown.axes
@@ -84,6 +88,25 @@ pub fn throw(new_aim: Throw) {
   launch(throws.aimed(@shown.axes, new_aim))
 }
 
+pub fn throw_from(spot: MapSpot) {
+  claim @thrown_from == spot and @aim == old @aim and identical(@shown, old @shown)
+  claim starts_afresh(@motion, @shown) and not @is_paused
+  claim @motion.has_antenna == old @motion.has_antenna
+
+  launch(throws.from_spot(@shown.axes, spot, @aim.rpm))
+  @thrown_from = spot
+}
+
+// Throws again, from this flight's spot if it has one.
+pub fn set_speed(rpm: Rpm) {
+  claim @aim == Throw { ..old @aim, rpm } and @thrown_from == old @thrown_from
+  claim starts_afresh(@motion, @shown)
+
+  spot = @thrown_from else return throw(Throw { ..@aim, rpm })
+  @aim.rpm = rpm
+  throw_from(spot)
+}
+
 // Stops the tool, and turns it about a line in the cabin.
 pub fn turn_in_hand(turn: Vector) {
   claim starts_afresh(@motion, @shown) and @motion.momentum == geometry.zero
@@ -107,10 +130,12 @@ fn launch(new_motion: Flight) {
   claim identical(@motion.axes, new_motion.axes) and identical(@motion.flips, new_motion.flips)
   claim identical(@motion.momentum, new_motion.momentum)
   claim identical(@shown, old @shown) and @aim == old @aim
+  claim @thrown_from is none and not @is_paused and @motion.has_antenna == old @motion.has_antenna
 
   has_antenna = @motion.has_antenna
   @motion = new_motion
   @motion.set_antenna(has_antenna)
+  @thrown_from = none
   @book = Logbook()
   @is_held = false
   @is_paused = false

@@ -59,3 +59,10 @@ pub fn is_in_view(tab: BrowserTab, selector: Str, width: Int, height: Int) -> Bo
   box = tab.bounding_box(css(selector))
   min(box.x, box.y) > -1.0 and box.x + box.width < F64(width + 1) and box.y + box.height < F64(height + 1)
 }
+
+pub fn type_spot(tab: BrowserTab, tilt: Int, bearing: Int) {
+  tab.type("Tilt", "{tilt}")
+  tab.type("Bearing", "{bearing}")
+}
+
+pub fn fields(tab: BrowserTab) -> Text { "{tab.value("Tilt")}, {tab.value("Bearing")}" }

@@ -41,7 +41,7 @@ pub view ThrowSettings() {
         max={max_rpm}
         step="5"
         value={orbit.aim.rpm}
-        on.input={orbit.throw(Throw { ..orbit.aim, rpm: value })}
+        on.input={orbit.set_speed(value)}
       />
     </label>
     <label>
