@@ -114,11 +114,17 @@ main:has(.kept) .toasts { max-height: 7rem !important; overflow-y: auto !importa
 
 /* The map. Its ball takes up 88% of the canvas, and has to be 280 pixels across. */
 .map { grid-area: map; display: flex; flex-direction: column; gap: 0.7rem; width: clamp(336px, 25vw, 30rem); padding-block: 1rem; overflow-y: auto; border-left: 1px solid var(--edge) }
-.map > :not(.still) { margin-inline: 1.25rem }
-.still { flex: none; align-self: center; width: clamp(320px, 46dvh, 100%); max-width: none; aspect-ratio: 1 }
+.map > :not(.globe) { margin-inline: 1.25rem }
+.globe { position: relative; flex: none; align-self: center; width: clamp(320px, 46dvh, 100%); aspect-ratio: 1 }
+.globe canvas { position: absolute; width: 100%; height: 100% }
 .outlook { font-size: 1.05rem; font-weight: 600; text-align: center }
 .map input:invalid { border-color: #ff6b81; outline-color: #ff6b81 }
-.trace-key::before { content: "━ "; color: #ffe680 }
+.key { display: grid; gap: 0.15rem; margin-block: 0; padding: 0; list-style: none; font-size: 0.8rem; color: var(--dim) }
+.key li { display: flex; align-items: center; gap: 0.6rem; margin: 0 }
+.key i { flex: none; width: 1.5rem; height: 1px; background: currentColor }
+.key .bold { height: 2px }
+.key .shaded { height: 0.75rem }
+.key .track { height: 6px; border-block: 1px solid var(--chalk); background: var(--night) }
 
 /* The chart below the cabin. */
 .instrument { grid-area: chart; display: grid; grid-template: auto minmax(0, 1fr) / minmax(0, 1fr); gap: 0.5rem; height: clamp(10rem, 27dvh, 16rem); padding: 0.8rem 1.25rem 0.5rem; border-top: 1px solid var(--edge) }
@@ -147,7 +153,7 @@ main:has(.kept) .toasts { max-height: 7rem !important; overflow-y: auto !importa
   .panel, .map { width: auto; border-left: 0 }
   :is(.panel, .map) * { scroll-margin-top: calc(54dvh + 1rem) }
   .map { overflow: visible; border-top: 1px solid var(--edge) }
-  .still { width: 320px }
+  .globe { width: 320px }
   .instrument { height: 13rem }
 }
 

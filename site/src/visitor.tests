@@ -57,7 +57,9 @@ pub fn on_ball(tab: BrowserTab, canvas: Str, x: F64, y: F64) -> (Int, Int, Int) 
 // Whether all of an element is inside a window of this size.
 pub fn is_in_view(tab: BrowserTab, selector: Str, width: Int, height: Int) -> Bool {
   box = tab.bounding_box(css(selector))
-  min(box.x, box.y) > -1.0 and box.x + box.width < F64(width + 1) and box.y + box.height < F64(height + 1)
+  min(box.x, box.y) > -1.0
+    and box.x + box.width < F64(width + 1)
+    and box.y + box.height < F64(height + 1)
 }
 
 pub fn type_spot(tab: BrowserTab, tilt: Int, bearing: Int) {

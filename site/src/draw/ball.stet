@@ -8,17 +8,21 @@ import ./camera { Camera, Spot }
 import ./ink { Pen }
 import ./marks
 
-const trace_color = "#ffe680"
+pub const trace_color = "#ffe680"
 
 // The trace fades with age, in stretches of this many samples.
 const stretch = 25
 
 // The far half goes behind whatever is in the ball.
 pub fn draw_far_half(pen: Pen, eye: Camera, axes: Axes, path: [Sample]) {
+  draw_glass(pen, eye)
+  draw_markings(pen, eye, axes, path, is_near_side: false)
+}
+
+pub fn draw_glass(pen: Pen, eye: Camera) {
   ink.glow(pen, eye.center, eye.pixels, [
     (0.0, "#0a1426c0"), (0.8, "#10244890"), (1.0, "#5c9be060"),
   ])
-  draw_markings(pen, eye, axes, path, is_near_side: false)
 }
 
 pub fn draw_near_half(pen: Pen, eye: Camera, axes: Axes, path: [Sample]) {
@@ -46,7 +50,7 @@ fn great_circle(eye: Camera, u: Vector, v: Vector) -> List<Spot> {
 }
 
 // Makes a path of those parts of a line that are on one side of the ball.
-fn trace_side(pen: Pen, spots: [Spot], is_near_side: Bool) {
+pub fn trace_side(pen: Pen, spots: [Spot], is_near_side: Bool) {
   pen.begin_path()
   var was_drawing = false
   for i in 1..spots.size {
@@ -57,10 +61,11 @@ fn trace_side(pen: Pen, spots: [Spot], is_near_side: Bool) {
   }
 }
 
-fn draw_path(pen: Pen, eye: Camera, path: [Sample], is_near_side: Bool) {
+// `faintest` is how fresh the oldest stretch looks, from 0 to 1.
+pub fn draw_path(pen: Pen, eye: Camera, path: [Sample], is_near_side: Bool, faintest: F64 = 0.0) {
   spots = path.map(sample => eye.on_ball(sample.spin))
   for start in 0..spots.size by stretch {
-    freshness = (-F64(spots.size - start) / 120.0).exp()
+    freshness = max((-F64(spots.size - start) / 120.0).exp(), faintest)
     pen.global_alpha = (0.55 + 0.45 * freshness) * (if is_near_side { 1.0 } else { 0.35 })
     trace_side(pen, spots[start..min(start + stretch + 1, spots.size)], is_near_side)
     ink.stroke(pen, trace_color, 1.3 + 2.2 * freshness)

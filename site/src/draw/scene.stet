@@ -1,9 +1,7 @@
-// Puts together the pictures of a tool in its glass ball.
+// Puts together the picture of a tool in its glass ball.
 import browser
-import extra/space
-import ../rules/axes { Axes }
 import ../rules/flight { Flight }
-import ../rules/geometry { Turn, Vector, turn_by, vector }
+import ../rules/geometry { Turn, Vector }
 import ../rules/logbook { Sample }
 import ../rules/model { Model }
 import ../rules/whip { Whip }
@@ -14,7 +12,7 @@ import ./ink { Pen }
 import ./marks
 
 // The ball leaves some room around the tool, and doesn't shrink to fit a very small one.
-fn ball_radius(shown: Model) -> F64 { max(shown.radius * 1.15, 10.0) }
+pub fn ball_radius(shown: Model) -> F64 { max(shown.radius * 1.15, 10.0) }
 
 pub fn cabin_camera(frame: Frame, shown: Model, attitude: Turn) -> Camera {
   Camera(frame, 0.74, ball_radius(shown), attitude)
@@ -52,19 +50,4 @@ fn draw_momentum(pen: Pen, eye: Camera, heading: Vector) {
 fn kept_in_frame(at: Spot, eye: Camera) -> Spot {
   (width, height) = (2.0 * eye.center.x, 2.0 * eye.center.y)
   Spot { x: max(min(at.x, width - 46.0), 46.0), y: max(min(at.y, height - 8.0), 8.0) }
-}
-
-// The same ball, as it looks to someone who tumbles along with it.
-pub fn draw_held_still(pen: Pen, frame: Frame, shown: Model, path: [Sample]) {
-  eye = Camera(frame, 0.88, ball_radius(shown), facing_middle_axis(shown.axes))
-  ball.draw_far_half(pen, eye, shown.axes, path)
-  hardware.draw(pen, eye, hardware.solids(shown))
-  ball.draw_near_half(pen, eye, shown.axes, path)
-}
-
-// The middle axis points nearly at the viewer, with a tilt that shows the ends of the others too.
-fn facing_middle_axis(axes: Axes) -> Turn {
-  square_on = space.Quat.from_mat3(space.Mat3 { x: axes.most, y: axes.least, z: axes.middle })
-  tilt = turn_by(vector(0.4, -0.5, 0.0))
-  tilt.times((square_on else panic("the axes are square to each other")).inverse())
 }
