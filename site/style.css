@@ -117,6 +117,8 @@ main:has(.kept) .toasts { max-height: 7rem !important; overflow-y: auto !importa
 .map > :not(.globe) { margin-inline: 1.25rem }
 .globe { position: relative; flex: none; align-self: center; width: clamp(320px, 46dvh, 100%); aspect-ratio: 1 }
 .globe canvas { position: absolute; width: 100%; height: 100% }
+/* It's round, so that a finger can still scroll the page by its corners. */
+.still { border-radius: 50%; cursor: crosshair; touch-action: none; outline-offset: -2px }
 .outlook { font-size: 1.05rem; font-weight: 600; text-align: center }
 .map input:invalid { border-color: #ff6b81; outline-color: #ff6b81 }
 .key { display: grid; gap: 0.15rem; margin-block: 0; padding: 0; list-style: none; font-size: 0.8rem; color: var(--dim) }

@@ -1,7 +1,7 @@
 // These tests look at the map, and point at it.
-import test_tabs { BrowserTab, css, wait }
-import ./rules/geometry { Vector, turn_by, vector }
-import ./visitor { arrive, chalk, is_in_view, pink, shown, type_spot }
+import test_tabs { BrowserTab, css, open_blank_tab, wait }
+import ./rules/geometry { turn_by, vector }
+import ./visitor { arrive, chalk, fields, interval, is_in_view, pink, shown, type_spot }
 
 with test_tabs
 
@@ -142,4 +142,121 @@ test "the picked spot is ringed, and its path is marked" {
     expect shows_near(tab, ".ground", 90.0, 46.6, chalk, reach: 4) == is_picked
     type_spot(tab, 45, 90)
   }
+}
+
+fn click_at(tab: BrowserTab, x: F64, y: F64) {
+  tab.point_at(css(".still"), x, y)
+  tab.pointer_down()
+  tab.pointer_up()
+}
+
+// Drags from the middle of the ball, by enough to turn it this many radians.
+fn drag_by(tab: BrowserTab, across: F64, down: F64) {
+  width = tab.bounding_box(css(".still")).width
+  tab.point_at(css(".still"), width / 2.0, width / 2.0)
+  tab.pointer_down()
+  tab.point_at(css(".still"), width * (0.5 + 0.44 * across), width * (0.5 + 0.44 * down))
+  tab.pointer_up()
+}
+
+test "a click picks the spot under it, and one that misses the ball picks nothing" {
+  set_time_limit(120s)
+  tab = arrive()
+  for (tilt, bearing) in [(30, 0), (60, 60), (25, 200), (30, 300), (80, 45)] {
+    (x, y) = place_of(tab, F64(tilt), F64(bearing)) else panic("that spot faces away")
+    click_at(tab, x, y)
+    expect fields(tab) == "{tilt}, {bearing}"
+  }
+
+  click_at(tab, 8.0, tab.bounding_box(css(".still")).height / 2.0)
+  tab.right_click(css(".still"))
+  expect fields(tab) == "80, 45"
+
+  (x, y) = place_of(tab, 0.0, 0.0) else panic("B faces the viewer")
+  click_at(tab, x, y)
+  expect tab.value("Tilt") == "1"
+}
+
+// C's solid end starts at (0.879, -0.096, 0.467), which is 1.085 radians from the viewer.
+test "a drag turns the map and picks nothing, and the flight goes on as it was" {
+  set_time_limit(120s)
+  tab = arrive()
+  wait(interval)
+  tab.click("Pause")
+  drag_by(tab, -1.079, -0.118)
+  expect fields(tab) == "10, 90"
+  tab.click(css(".still"))
+  expect fields(tab) == "90, 90"
+  tab.press("left")
+  expect shown(tab, ".caption strong, .counter strong, .momentum") == "Paused | 1 | 22.98 g·m²/s"
+  tab.click("Play")
+  wait(interval)
+  expect shown(tab, ".counter strong, .counter small") == "2 | 3.45 s apart"
+}
+
+test "each arrow key turns the map as a drag that way does" {
+  set_time_limit(120s)
+  (by_keys, by_hand) = (arrive(), arrive())
+  for (key, across, down) in [
+    ("left", -1.0, 0.0), ("up", 0.0, -1.0), ("right", 1.0, 0.0), ("down", 0.0, 1.0),
+  ] {
+    before = fields(by_keys)
+    for _ in 0..3 { by_keys.press_in(css(".still"), key) }
+    drag_by(by_hand, across * 30.0.to_radians(), down * 30.0.to_radians())
+    for tab in [by_keys, by_hand] { tab.click(css(".still")) }
+    expect fields(by_keys) == fields(by_hand) and fields(by_keys) != before
+  }
+}
+
+// Each turn carries some of the shading's edges over the rim, or to the back of the ball.
+test "however the map is turned, a click on the shading picks a throw that flips" {
+  set_time_limit(120s)
+  tab = arrive()
+  tab.click("Pause")
+  width = tab.bounding_box(css(".still")).width
+  for (across, down) in [(-1.0, 0.0), (0.0, 1.1), (1.0, 0.7), (0.9, -0.3), (0.3, 0.9)] {
+    drag_by(tab, across, down)
+    type_spot(tab, 90, 180)
+    wait(200ms)
+
+    // Only places that are plainly shaded or plainly clear are clicked, and not those on a line.
+    places =
+      [0.14, 0.32, 0.5, 0.68, 0.86].flat_map(x => [0.3, 0.5, 0.7].map(y => (x * width, y * width)))
+    colors = places.map(((x, y)) => tab.color_at(css(".ground"), x, y))
+    var tried = 0
+    for i, color in colors {
+      is_clear = color.r < 25 and color.g < 45 and color.b > color.r + 25
+      if not is_clear and not (55 < color.r < 90 and color.g < 55) { continue }
+      click_at(tab, places[i].0, places[i].1)
+      if tab.is_visible("Too close to call") { continue }
+      expect shown(tab, ".outlook").contains("never flips") == is_clear
+      tried += 1
+    }
+
+    expect tried >= 6
+  }
+}
+
+test "on a phone, a tap picks a spot, and a finger that slides or is canceled doesn't" {
+  set_time_limit(120s)
+  tab = open_blank_tab()
+  tab.add_touch_screen()
+  tab.resize(360, 740)
+  tab.set_frame_rate(5)
+  tab.visit("/")
+  tab.focus(css(".still"))
+  (cabin, ball) = (tab.bounding_box(css(".stage")), tab.bounding_box(css(".still")))
+  expect is_in_view(tab, ".still", 360, 740) and not ball.overlaps(cabin)
+
+  (x, y) = place_of(tab, 60.0, 60.0) else panic("that spot faces away")
+  tab.finger_down(css(".still"), x, y)
+  tab.cancel_touch()
+  expect fields(tab) == "10, 90"
+  tab.finger_down(css(".still"), x, y)
+  tab.finger_up()
+  expect fields(tab) == "60, 60"
+  tab.finger_down(css(".still"), 160.0, 160.0)
+  tab.finger_move(css(".still"), 160.0, 100.0)
+  tab.finger_up()
+  expect fields(tab) == "60, 60" and tab.bounding_box(css(".still")) == ball
 }

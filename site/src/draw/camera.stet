@@ -1,5 +1,5 @@
 // Turns points of a tool into points on a canvas.
-import ../rules/geometry { Turn, Vector }
+import ../rules/geometry { Turn, Vector, vector }
 
 // How far away the eye is, in radii of the ball that's being looked at.
 const eye_distance = 7.0
@@ -33,6 +33,18 @@ pub fn Camera.spot(self, point: Vector) -> Spot {
 
 // Where a unit vector from the center meets the ball.
 pub fn Camera.on_ball(self, direction: Vector) -> Spot { @spot(direction.scale(@radius)) }
+
+// The reverse of `on_ball`, for the side that faces the viewer. It's none outside the ball.
+pub fn Camera.direction_at(self, at: Spot) -> Vector? {
+  (right, up) = ((at.x - @center.x) / @pixels, (@center.y - at.y) / @pixels)
+  outward = right * right + up * up
+  if outward > 1.0 { return none }
+
+  focus = (eye_distance * eye_distance - 1.0).sqrt()
+  from_eye = (eye_distance - (1.0 - outward).sqrt()) / (1.0 + outward / (focus * focus))
+  seen = vector(right * from_eye / focus, up * from_eye / focus, eye_distance - from_eye)
+  @attitude.inverse().rotate(seen)
+}
 
 // Whether a spot on the ball is on the side that faces the viewer.
 pub fn Spot.is_near_side(self) -> Bool { @depth > 1.0 / eye_distance }

@@ -1,5 +1,6 @@
 // The ball, held still, which is a map of the ways to throw the tool.
 import browser
+import extra/gestures
 import ../draw/ball
 import ../draw/camera { Camera, Frame }
 import ../draw/ink { Pen }
@@ -17,16 +18,8 @@ pub view SpinMap() {
   live expected = Outlook.of(orbit.shown.axes, picker.picked, orbit.aim.rpm)
 
   <section class="map">
-    <h2>"The ball, held still"</h2>
-    <div class="globe">
-      <canvas class="ground" aria-hidden="true" on.mount={await paint_ground(element)}></canvas>
-      <canvas
-        class="still"
-        role="img"
-        aria-label="A map of the paths that the spin can follow"
-        on.mount={await keep_painted(element, paint_flight)}
-      ></canvas>
-    </div>
+    <h2>"The ball, held still" <small>"drag it, or pick a spot"</small></h2>
+    <Globe/>
     <p class="outlook" role="status">{@expected.sentence(orbit.motion.has_antenna)}</p>
     <SpotFields/>
     <button class="primary" on.click={throw_from_here()}>"Throw from here"</button>
@@ -37,6 +30,26 @@ pub view SpinMap() {
 pub fn throw_from_here() {
   orbit.throw_from(picker.picked)
   Window.scroll_into_view("cabin")
+}
+
+view Globe() {
+  var pointers = gestures.Pointers.new()
+
+  <div class="globe">
+    <canvas class="ground" aria-hidden="true" on.mount={await paint_ground(element)}></canvas>
+    <canvas
+      class="still"
+      role="img"
+      tabindex="0"
+      aria-label="A map of the paths that the spin can follow. The arrow keys turn it."
+      on.mount={await keep_painted(element, paint_flight)}
+      on.pointerdown={if event.button == 0 { @pointers.press(event) }}
+      on.pointermove={if @pointers.move(event) is some(motion) { picker.drag(event, motion) }}
+      on.pointerup={if @pointers.lift(event) { picker.pick(event) }}
+      on.pointercancel={@pointers.cancel(event)}
+      on.keydown={picker.press(event)}
+    ></canvas>
+  </div>
 }
 
 view MapKey() {
@@ -66,7 +79,7 @@ fn paint_ground(canvas: HTMLCanvasElement) {
   var painted: (Camera, Tool, MapSpot, F64)? = none
   loop {
     frame = ink.frame_of(canvas)
-    wanted = (eye_for(frame), orbit.shown.tool, picker.picked, window.device_pixel_ratio)
+    wanted = (picker.camera_for(frame), orbit.shown.tool, picker.picked, window.device_pixel_ratio)
     if painted != wanted and ink.fresh_pen(canvas, frame) is some(pen) {
       map.draw_ground(pen, wanted.0, orbit.shown, picker.picked)
       painted = wanted
@@ -77,7 +90,5 @@ fn paint_ground(canvas: HTMLCanvasElement) {
 }
 
 fn paint_flight(pen: Pen, frame: Frame) {
-  map.draw_flight(pen, eye_for(frame), orbit.shown.axes, picker.picked, orbit.book.samples)
+  map.draw_flight(pen, picker.camera_for(frame), orbit.shown.axes, picker.picked, orbit.book.samples)
 }
-
-fn eye_for(frame: Frame) -> Camera { map.camera_for(frame, orbit.shown, map.first_turn) }
