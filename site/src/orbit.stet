@@ -28,7 +28,7 @@ pub const on_bench = turn_by(vector(0.4, 0.0, 0.0)).times(turn_by(vector(0.0, -0
 
 pub var mode = Mode.spinning
 pub var shown = Model.of(sharing.opening_tool())
-pub var aim = Throw {}
+pub var aim = sharing.throw_in_address().map(linked => Throw { rpm: linked.rpm }) else Throw {}
 pub var motion = first_throw(@shown)
 pub var book = Logbook()
 pub var antenna = Whip {}
@@ -37,13 +37,18 @@ pub var is_paused = window.match_media("(prefers-reduced-motion: reduce)").match
 pub var is_held = false
 
 // The spot on the map that this flight was thrown from, if it was.
-var thrown_from: MapSpot? = none
+var thrown_from: MapSpot? = sharing.throw_in_address()?.spot
 
 // What's flying is the tool that's shown, and the chart numbers the same flips as the counter.
 tested claim @motion.axes == @shown.axes
 tested claim (@book.flips.last()?.number else 0) == @motion.flips.count
 
-fn first_throw(first: Model) -> Flight { throws.aimed(first.axes, Throw {}) }
+fn first_throw(first: Model) -> Flight {
+  linked = sharing.throw_in_address() else return throws.aimed(first.axes, Throw {})
+  var thrown = throws.from_spot(first.axes, linked.spot, linked.rpm)
+  thrown.set_antenna(linked.has_antenna)
+  thrown
+}
 
 pub fn load(built: Tool) {
   claim identical(@shown.tool, built)

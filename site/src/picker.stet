@@ -5,10 +5,11 @@ import ./draw/map
 import ./orbit
 import ./rules/geometry { turn_by, vector }
 import ./rules/map_spot { MapSpot }
+import ./sharing
 
 const key_degrees = 10.0
 
-pub var picked = MapSpot {}
+pub var picked = sharing.throw_in_address()?.spot else MapSpot {}
 var turn = map.first_turn
 
 pub fn camera_for(frame: Frame) -> Camera { map.camera_for(frame, orbit.shown, @turn) }

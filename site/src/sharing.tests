@@ -1,5 +1,5 @@
 import test_tabs { BrowserTab, css, open_blank_tab, wait }
-import ./visitor { arrive, click_each, interval, shown }
+import ./visitor { arrive, click_each, fields, interval, shown, type_spot }
 
 with test_tabs
 
@@ -125,4 +125,92 @@ test "an undo can't erase the tool that another tab has saved since" {
   wait(200ms)
   click_each(first, ["Undo", "My tool"])
   expect shown(first, ".mass") == "50 g in all"
+}
+
+const handle_link = "/?tool=ll2rrrr2lluuu2"
+const throw_link = "{handle_link}&tilt=25&bearing=90&rpm=140"
+
+test "a link to a throw sets the controls and makes it, and the copied link does too" {
+  set_time_limit(120s)
+  tab = arrive(throw_link)
+  expect fields(tab) == "25, 90" and tab.value("Speed") == "140" and shown(tab, ".toast") == ""
+  expect shown(tab, ".momentum, .outlook") == "54.22 g·m²/s | Circles C, and flips every 0.46 s"
+  click_each(tab, ["Floppy antenna", "Copy a link to this throw"])
+  ending = "{handle_link}ddd&tilt=25&bearing=90&rpm=140&antenna=on"
+  expect tab.copied() is some(link) and link.ends_with(ending)
+  tab.visit(ending)
+  expect tab.is_checked("Floppy antenna")
+  expect shown(tab, ".caption strong, .momentum") == "Losing energy | 54.22 g·m²/s"
+
+  // Speed throws again from the link's spot.
+  type_spot(tab, 60, 0)
+  tab.type("Speed", "70")
+  expect shown(tab, ".momentum") == "27.11 g·m²/s"
+}
+
+test "the link has the spot that's picked, and copying it leaves the flight and the address alone" {
+  tab = arrive()
+  wait(interval)
+  type_spot(tab, 170, 270)
+  tab.click("Copy a link to this throw")
+  expect tab.copied() is some(link)
+    and link.ends_with("{handle_link}ddd&tilt=170&bearing=270&rpm=70")
+  expect tab.is_visible("Copied a link to this throw.") and tab.address() == "/"
+  expect shown(tab, ".counter strong, .momentum") == "1 | 22.98 g·m²/s"
+}
+
+test "the address keeps its throw until the tool changes" {
+  set_time_limit(120s)
+  tab = arrive(throw_link)
+  type_spot(tab, 60, 0)
+  click_each(tab, ["Throw from here", "Spin about A", "T-handle", "Build your own", "Spin it"])
+  expect tab.address() == throw_link
+  tab.click("Copy a link to this tool")
+  expect tab.copied() is some(link) and link.ends_with("{handle_link}ddd")
+  tab.click("Wheel")
+  expect tab.address() == "/?tool={recipe.spell(Preset.wheel.build())}"
+  tab.click("T-handle")
+  expect tab.address() == "{handle_link}ddd"
+}
+
+test "a link whose throw can't be made says so, and the tool gets its usual one" {
+  set_time_limit(120s)
+  tab = arrive()
+  for ending in [
+    "&tilt=0&bearing=90&rpm=140",
+    "&tilt=25&bearing=90&rpm=72&antenna=on",
+    "&tilt=25&rpm=140",
+    "&antenna=on",
+  ] {
+    tab.visit("{handle_link}{ending}")
+    wait(200ms)
+    expect tab.is_visible("That link's throw couldn't be made, so here's the usual one.")
+    expect shown(tab, ".caption strong, .momentum") == "Flipping by itself | 22.98 g·m²/s"
+    expect fields(tab) == "10, 90" and tab.value("Speed") == "70"
+  }
+}
+
+test "a throw is ignored if its tool is broken or missing, and a tool alone gets no notice" {
+  set_time_limit(120s)
+  tab = arrive()
+  for (address, notices) in [
+    ("/?tool=uuuuuuuu&tilt=25&bearing=90&rpm=140&antenna=on", 1),
+    ("/?tool=uuuuuuuu&tilt=0", 1),
+    ("/?tilt=25&bearing=90&rpm=140", 0),
+    (handle_link, 0),
+  ] {
+    tab.visit(address)
+    wait(200ms)
+    expect tab.count(css(".toast")) == notices
+    expect shown(tab, ".toast").contains("That link's tool couldn't be built") == (notices == 1)
+    expect shown(tab, ".caption strong, .momentum") == "Flipping by itself | 22.98 g·m²/s"
+    expect fields(tab) == "10, 90"
+  }
+}
+
+test "a link to a throw also waits to be started if the viewer asks for less motion" {
+  tab = open_blank_tab()
+  tab.set_reduced_motion(true)
+  tab.visit(throw_link)
+  expect shown(tab, ".caption strong, .momentum") == "Paused | 54.22 g·m²/s"
 }

@@ -8,6 +8,7 @@ import ./map_spot { MapSpot }
 import ./ranking { Rank, Resistances }
 
 pub const max_rpm = 150
+pub const rpm_step = 5
 
 pub type Rpm = Int where 10 <= it <= max_rpm
 

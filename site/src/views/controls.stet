@@ -3,7 +3,7 @@ import icons { Icon }
 import ../kept
 import ../orbit { Pace }
 import ../rules/presets { Preset }
-import ../rules/throws { Throw, max_rpm }
+import ../rules/throws { Throw, max_rpm, rpm_step }
 import ../workshop
 import ./kept_tools { KeptTools }
 
@@ -39,7 +39,7 @@ pub view ThrowSettings() {
         aria-label="Speed"
         min="10"
         max={max_rpm}
-        step="5"
+        step={rpm_step}
         value={orbit.aim.rpm}
         on.input={orbit.set_speed(value)}
       />

@@ -1,5 +1,6 @@
 // The ball, held still, which is a map of the ways to throw the tool.
 import browser
+import icons { Icon }
 import extra/gestures
 import ../draw/ball
 import ../draw/camera { Camera, Frame }
@@ -12,6 +13,7 @@ import ../rules/map_spot { MapSpot }
 import ../rules/outlook { Outlook }
 import ../rules/ranking { Rank }
 import ../rules/tool { Tool }
+import ../sharing
 import ./painting { keep_painted }
 
 pub view SpinMap() {
@@ -23,6 +25,9 @@ pub view SpinMap() {
     <p class="outlook" role="status">{@expected.sentence(orbit.motion.has_antenna)}</p>
     <SpotFields/>
     <button class="primary" on.click={throw_from_here()}>"Throw from here"</button>
+    <button class="ghost" on.click={sharing.copy_throw_link()}>
+      <Icon name={icons.link}/>"Copy a link to this throw"
+    </button>
     <MapKey/>
   </section>
 }
