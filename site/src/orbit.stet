@@ -52,7 +52,7 @@ fn first_throw(first: Model) -> Flight {
 
 pub fn load(built: Tool) {
   claim identical(@shown.tool, built)
-  claim starts_afresh(@motion, @shown)
+  claim starts_afresh(@motion, @shown) and @thrown_from is none
 
   sharing.update_address(built)
   @shown = Model.of(built)
@@ -66,7 +66,7 @@ pub fn set_mode(new_mode: Mode) {
   claim if new_mode == old @mode {
     identical(@motion, old @motion)
   } else {
-    starts_afresh(@motion, @shown)
+    starts_afresh(@motion, @shown) and @thrown_from is none
   }
 
   if new_mode == @mode { return }
@@ -79,14 +79,14 @@ pub fn set_mode(new_mode: Mode) {
 
 pub fn spin_about(rank: Rank) {
   claim @aim.rank == rank and identical(@shown, old @shown)
-  claim starts_afresh(@motion, @shown)
+  claim starts_afresh(@motion, @shown) and @thrown_from is none
 
   throw(Throw { ..@aim, rank })
 }
 
 pub fn throw(new_aim: Throw) {
   claim @aim == new_aim and identical(@shown, old @shown)
-  claim starts_afresh(@motion, @shown)
+  claim starts_afresh(@motion, @shown) and @thrown_from is none
 
   @mode = :spinning
   @aim = new_aim
@@ -115,6 +115,7 @@ pub fn set_speed(rpm: Rpm) {
 // Stops the tool, and turns it about a line in the cabin.
 pub fn turn_in_hand(turn: Vector) {
   claim starts_afresh(@motion, @shown) and @motion.momentum == geometry.zero
+  claim @thrown_from is none
 
   launch(throws.at_rest(@shown.axes, turn_by(turn).times(@motion.attitude)))
   @is_held = true

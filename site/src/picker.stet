@@ -28,21 +28,21 @@ pub fn drag(event: PointerEvent, motion: gestures.Motion) {
   roll(motion.dx / pixels, motion.dy / pixels)
 }
 
-// An arrow turns the map as a drag that way does.
-pub fn press(event: KeyEvent) {
+// An arrow turns the map as a drag that way does. Returns false for any other key.
+pub fn press(event: KeyEvent) -> Bool {
   claim identical(orbit.motion, old orbit.motion) and @picked == old @picked
 
-  if event.alt or event.ctrl or event.meta { return }
+  if event.alt or event.ctrl or event.meta { return false }
   step = key_degrees.to_radians()
   match event.key {
     "ArrowLeft" => roll(-step, 0.0)
     "ArrowRight" => roll(step, 0.0)
     "ArrowUp" => roll(0.0, -step)
     "ArrowDown" => roll(0.0, step)
-    else => return
+    else => return false
   }
 
-  event.prevent_default()
+  true
 }
 
 // Carries the front of the ball by this many radians.

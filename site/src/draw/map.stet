@@ -50,7 +50,6 @@ pub fn draw_ground(pen: Pen, eye: Camera, shown: Model, picked: MapSpot) {
   for path in map.dividers {
     draw_loop(pen, eye, path, marks.color(shown.axes, :middle), 1.75)
   }
-
 }
 
 // What goes over the ground: the yellow light and its path, the axes' ends and the picked spot.

@@ -52,7 +52,7 @@ view Globe() {
       on.pointermove={if @pointers.move(event) is some(motion) { picker.drag(event, motion) }}
       on.pointerup={if @pointers.lift(event) { picker.pick(event) }}
       on.pointercancel={@pointers.cancel(event)}
-      on.keydown={picker.press(event)}
+      on.keydown={if picker.press(event) { event.prevent_default() }}
     ></canvas>
   </div>
 }
@@ -95,5 +95,11 @@ fn paint_ground(canvas: HTMLCanvasElement) {
 }
 
 fn paint_flight(pen: Pen, frame: Frame) {
-  map.draw_flight(pen, picker.camera_for(frame), orbit.shown.axes, picker.picked, orbit.book.samples)
+  map.draw_flight(
+    pen,
+    picker.camera_for(frame),
+    orbit.shown.axes,
+    picker.picked,
+    orbit.book.samples,
+  )
 }
