@@ -155,7 +155,7 @@ main:has(.kept) .toasts { max-height: 7rem !important; overflow-y: auto !importa
   .panel, .map { width: auto; border-left: 0 }
   :is(.panel, .map) * { scroll-margin-top: calc(54dvh + 1rem) }
   .map { overflow: visible; border-top: 1px solid var(--edge) }
-  .globe { width: 320px }
+  .globe { width: 320px; margin-block: -0.7rem }
   .instrument { height: 13rem }
 }
 

@@ -126,3 +126,17 @@ test "on a phone, a throw brings the cabin and its count into view" {
   wait(1s)
   expect is_in_view(tab, ".stage", width, height) and is_in_view(tab, ".counter", width, height)
 }
+
+test "a field can be emptied and retyped in flight, and a click on the map replaces what's refused" {
+  set_time_limit(120s)
+  tab = arrive()
+  tab.type("Tilt", "")
+  wait(1s)
+  for key in ["2", "4", "up"] { tab.press(key) }
+  expect fields(tab) == "25, 90" and shown(tab, ".outlook") == "Circles C, and flips every 0.92 s"
+
+  // The middle of the ball is 36.7° from B.
+  tab.type("Tilt", "180")
+  tab.click(css(".still"))
+  expect fields(tab) == "37, 51"
+}
