@@ -28,7 +28,7 @@ The proofs are about calls that return, so none rules out a panic. Those about t
 **Untouched, the tool keeps its angular momentum.** The momentum is what's stored, and the spin is worked out from it.
 
 - Proved: no method of a flight changes its stored momentum by a single bit, or takes back a flip. The page keeps both through a step of time, a pause, a change of pace, the antenna's switch, and a pointer that lifts or is canceled without having caught the tool.
-- Checked by the compiler: a new flight can start only from the ways of touching the tool that app.stet lists. Those are a drag, a shortcut, the two sliders, the Spin buttons, choosing or editing a tool, changing tabs, and opening the page. In the list of kept tools, only choosing one can, so opening it, deleting and putting back can't. Only orbit.stet can replace a flight. That doesn't stop a new function there from putting back an earlier flight.
+- Checked by the compiler: a new flight can start only from the ways of touching the tool that app.stet lists. Those are a drag, a shortcut, the two sliders, the Spin buttons, "Throw from here", choosing or editing a tool, changing tabs, and opening the page. In the list of kept tools, only choosing one can, so opening it, deleting and putting back can't. Only orbit.stet can replace a flight. That doesn't stop a new function there from putting back an earlier flight.
 - Only tested: that a click or a passing pointer doesn't catch the tool, and that the tool moves as its momentum says. On generated tools, thrown or flicked, the momentum measured from how each rod and bolt moves is within 0.1% of it, and the energy holds as well. A flailing antenna borrows up to 3% of the momentum until the tool settles. The gauges are within 0.05% of the momentum and 0.5% of the energy, for a tool of any weight.
 
 **Each reversal adds exactly one to the flip count.** A reversal is the unstable axis going from within 45° of the momentum to within 45° of its opposite, or back. A smaller swing is a wobble. A tool with a tie has no unstable axis, so it counts no flips, even if it goes end over end, and "none with a tie" stands under its count. Catching or throwing the tool starts the count again.
@@ -38,13 +38,21 @@ The proofs are about calls that return, so none rules out a panic. Those about t
 
 **A throw spins the tool about the axis that it names, and a flick spins it the way that it was dragged.** About a stable axis and with no antenna, it never strays further than its aim was off. A canceled drag leaves the tool at rest, and with several fingers it's held until the last one lifts. All of this is only tested.
 
-**What the map says is what happens.** With no antenna, unless it's too close to call, the spin stays within 1° of the marked path, and flips just if the outlook says so. Every interval is within 1% of the outlook's, or 0.01 s if that's more. It's too close to call only where one degree more or less, in either field, would cross a dividing line or the shading's edge.
+**What the map says is what happens.** With no antenna, unless it's too close to call, the spin stays within 1° of the marked path, and flips just if the outlook says so. Every interval is within 1% of the outlook's, or 0.01 s if that's more. It's too close to call only where one degree more or less, in either field, would cross a dividing line or the shading's edge. Even there it's called, unless the size of a flight's steps could matter.
 
-**A tool has dividing lines and shading just when it has no tie,** however nearly it ties.
+- Proved: the outlook speaks of a tie just when an axis is marked tied. It's too close to call only if it puts a neighboring spot on the other side of a border.
+- Only tested: where those borders are, which spots are neighbors, the paths, the intervals and the words. Throws from generated spots are flown and compared with their outlook, on generated tools, on ties as near as a billionth, and beside the borders at the top speed. Those flights last a minute at most, so a slower flip's interval isn't measured. The shading is read back from the canvas, and compared with the outlook.
 
-**Picking, typing, turning the map and copying a link never change a flight's momentum or count.**
+**A tool has dividing lines and shading just when it has no tie,** however nearly it ties. It's proved that they're in the list of what the map draws just when no axis is marked tied. Drawing them is only tested. In a near tie, the two lines and the loops between them can be less than a pixel apart.
 
-**A link to a throw makes that throw.** If a figure is missing, or is one that its control couldn't give, the tool gets its usual throw, with a notice. A broken tool's throw is ignored.
+**Picking, typing, turning the map and copying a link never change a flight's momentum or count.** The compiler checks that none of them can start a flight, and it's proved that picking and turning leave it just as it was. A field that's given anything but a whole number in its range goes back to what it held, with a notice, when you leave it. That's only tested.
+
+**Speed throws again from the flight's own spot.** It's proved that "Throw from here" remembers its spot, unpauses and leaves the antenna as it is, that Speed keeps that spot, and that any other throw, a catch, a new tool or a change of tab forgets it. That the tool then spins along the spot is only tested.
+
+**A link to a throw makes that throw.** If a figure is missing, or is one that its control couldn't give, the tool gets its usual throw, with a notice. A throw is ignored if its tool is broken or isn't named, and only `antenna=on` switches the antenna on. Choosing the same tool again isn't a change, so the address keeps its throw. Like any address, it opens paused for a viewer who asks for less motion.
+
+- Proved: any tilt, bearing and speed that the controls can give are read back as they were, and no others are read.
+- Only tested: putting them in the link, finding them in the address, and making the throw.
 
 **With the antenna on, any tool settles.** It takes at most thirty turns of its final twirl, and so no longer than the page says. "Settled" means that from then on the momentum stays within 1° of flat, and the spin within 3° of the momentum. This is only tested, on generated tools, the slenderest ones, near ties and perfect spins.
 
@@ -65,6 +73,6 @@ The antenna is a model of lost energy, and not of a wire. It weighs nothing, dra
 
 ## The code
 
-In site/src, rules/ has the physics and its claims, with no vars or views, and rules/proofs/ has the longer lemmas. draw/ paints the canvases, and views/ has the markup. The state is in orbit.stet (the flight), workshop.stet (edits), kept.stet (the kept tools) and hand.stet (the pointer), and timekeeper.stet steps the flight.
+In site/src, rules/ has the physics and its claims, with no vars or views, and rules/proofs/ has the longer lemmas. draw/ paints the canvases, and views/ has the markup. The state is in orbit.stet (the flight), workshop.stet (edits), kept.stet (the kept tools), hand.stet (the pointer) and picker.stet (the map's spot and turn, with the two fields that are tied to it), and timekeeper.stet steps the flight.
 
-The page uses Stet's look, icons, tabs, dialog, toasts, shortcuts, gestures and undo. It leaves out extra/zoomable, which pans a flat picture, since a drag here turns the tool and the view always fits it. The kept tools aren't in one of widgets/menus, since a menu's item can't hold a Delete and a popover hides the notices, or in extra/data_table, since they have one order and no columns.
+The page uses Stet's look, icons, tabs, dialog, toasts, shortcuts, gestures and undo. It leaves out extra/zoomable, which pans a flat picture, since a drag here turns the tool or the map, and the view always fits it. The kept tools aren't in one of widgets/menus, since a menu's item can't hold a Delete and a popover hides the notices, or in extra/data_table, since they have one order and no columns.
