@@ -4,7 +4,7 @@ Spin a handle in weightlessness and it turns around by itself, again and again. 
 
 - **Throw it.** Press Spin beside an axis, or drag across the cabin to catch the tool and let go to flick it. The keys A, B and C throw, and P pauses. I, J, K and L catch the tool and turn it, and with Shift they flick it. "Aim off by" is the angle from the axis to the spin or to the momentum, whichever is further off.
 - **Watch it.** The white arrow is the angular momentum. The yellow light is the spin, which leaves its path on a glass ball that turns with the tool. A chart follows the flips.
-- **Map it.** The same ball, held still, is a map of the paths that the spin can follow, and it's shaded where a throw flips. Drag it or use the arrow keys to turn it. Click a spot or type its Tilt and Bearing, read its outlook, and press "Throw from here". Speed then throws again from that flight's spot, until the tool is touched in another way.
+- **Map it.** The same ball, held still, is a map of the paths that the spin can follow, and it's shaded where a throw flips. Drag it or use the arrow keys to turn it. Click a spot, or type its Tilt from B's solid end and its Bearing around B, which is 0 toward A's and 90 toward C's. Then read its outlook, and press "Throw from here". Speed then throws again from that flight's spot, until the tool is touched in another way.
 - **Drain it.** Switch on the floppy antenna, and the wobble dies away into a flat twirl. At 70 rpm, the T-handle takes up to half a minute. A slender tool that's spun about its length takes minutes or more, so try a higher speed and 4×.
 - **Build it.** Pick a joint, click a + to add a rod, and choose a bolt. A tool has up to 40 rods, on a grid that reaches five rods each way. Each one that you change is kept in your browser, and "Kept tools" lists them all, the latest first, each with a small picture. "My tool" is the latest.
 - **Share it.** Any tool can be copied as a link. An address that came with a tool in it, even a broken one, follows each change of the tool that's shown, and adds nothing to the browser's history. A bare address stays bare. A link to a throw adds the picked spot, the speed and the antenna, and the address keeps those until the tool changes.
@@ -45,7 +45,7 @@ The proofs are about calls that return, so none rules out a panic. Those about t
 
 **A tool has dividing lines and shading just when it has no tie,** however nearly it ties. It's proved that they're in the list of what the map draws just when no axis is marked tied. Drawing them is only tested. In a near tie, the two lines and the loops between them can be less than a pixel apart.
 
-**Picking, typing, turning the map and copying a link never change a flight's momentum or count.** The compiler checks that none of them can start a flight, and it's proved that picking and turning leave it just as it was. A field that's given anything but a whole number in its range goes back to what it held, with a notice, when you leave it. That's only tested.
+**Picking, typing, turning the map and copying a link never change a flight's momentum or count.** The compiler checks that none of them can start a flight, and it's proved that picking and turning leave it just as it was. A field that's given anything but a whole number in its range turns red, and goes back to what it held when you leave it. A notice says why, unless it was only left empty. That's only tested.
 
 **Speed throws again from the flight's own spot.** It's proved that "Throw from here" remembers its spot, unpauses and leaves the antenna as it is, that Speed keeps that spot, and that any other throw, a catch, a new tool or a change of tab forgets it. That the tool then spins along the spot is only tested.
 

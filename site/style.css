@@ -121,6 +121,7 @@ main:has(.kept) .toasts { max-height: 7rem !important; overflow-y: auto !importa
 .still { border-radius: 50%; cursor: crosshair; touch-action: none; outline-offset: -2px }
 .outlook { font-size: 1.05rem; font-weight: 600; text-align: center }
 .map input:invalid { border-color: #ff6b81; outline-color: #ff6b81 }
+.map label:has(:invalid) small { color: #ff6b81 }
 .key { display: grid; gap: 0.15rem; margin-block: 0; padding: 0; list-style: none; font-size: 0.8rem; color: var(--dim) }
 .key li { display: flex; align-items: center; gap: 0.6rem; margin: 0 }
 .key i { flex: none; width: 1.5rem; height: 1px; background: currentColor }

@@ -57,11 +57,11 @@ fn camera_under(event: PointerEvent) -> Camera {
 pub view SpotFields() {
   <div class="pair">
     <label>
-      <span>"Tilt " <small>"from B"</small></span>
+      <span>"Tilt " <small>"1° to 179°"</small></span>
       <input type="number" aria-label="Tilt" min="1" max="179" value={edit @picked.tilt}/>
     </label>
     <label>
-      <span>"Bearing " <small>"around B"</small></span>
+      <span>"Bearing " <small>"0° to 359°"</small></span>
       <input type="number" aria-label="Bearing" min="0" max="359" value={edit @picked.bearing}/>
     </label>
   </div>

@@ -96,6 +96,11 @@ test "the fields refuse all but whole degrees in their range, and typing leaves 
     tab.press("enter")
     tab.focus("Throw from here")
     expect fields(tab) == "25, 90"
+
+    // A number field takes no letters, and one that's left empty goes back without a word.
+    if text == "" or text == "abc" { continue }
+    expect tab.screen().contains("{field}: ")
+    tab.click("Dismiss")
   }
 
   expect shown(tab, ".caption strong, .counter strong, .momentum") == "Paused | 1 | 22.98 g·m²/s"
