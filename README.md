@@ -5,7 +5,7 @@ Spin a handle in weightlessness and it turns around by itself, again and again. 
 - **Throw it.** Press Spin beside an axis, or drag across the cabin to catch the tool and let go to flick it. The keys A, B and C throw, and P pauses. I, J, K and L catch the tool and turn it, and with Shift they flick it. "Aim off by" is the angle from the axis to the spin or to the momentum, whichever is further off.
 - **Watch it.** The white arrow is the angular momentum. The yellow light is the spin, which leaves its path on a glass ball that turns with the tool. A chart follows the flips.
 - **Map it.** The same ball, held still, is a map of the paths that the spin can follow, and it's shaded where a throw flips. Drag it or use the arrow keys to turn it. Click a spot, or type its Tilt from B's solid end and its Bearing around B, which is 0 toward A's and 90 toward C's. Then read its outlook, and press "Throw from here". Speed then throws again from that flight's spot, until the tool is touched in another way.
-- **Drain it.** Switch on the floppy antenna, and the wobble dies away into a flat twirl. At 70 rpm, the T-handle takes up to half a minute. A slender tool that's spun about its length takes minutes or more, so try a higher speed and 4×.
+- **Drain it.** Switch on the floppy antenna, and the wobble dies away into a flat twirl. At 70 rpm, the T-handle takes up to half a minute. A slender tool that's spun about its length takes minutes or more, so press "Skip to the twirl", or S.
 - **Build it.** Pick a joint, click a + to add a rod, and choose a bolt. A tool has up to 40 rods, on a grid that reaches five rods each way. Each one that you change is kept in your browser, and "Kept tools" lists them all, the latest first, each with a small picture. "My tool" is the latest.
 - **Share it.** Any tool can be copied as a link. An address that came with a tool in it, even a broken one, follows each change of the tool that's shown, and adds nothing to the browser's history. A bare address stays bare. A link to a throw adds the picked spot, the speed and the antenna, and the address keeps those until the tool changes.
 
@@ -57,6 +57,10 @@ The proofs are about calls that return, so none rules out a panic. Those about t
 **With the antenna on, any tool settles.** It takes at most thirty turns of its final twirl, and so no longer than the page says. "Settled" means that from then on the momentum stays within 1° of flat, and the spin within 3° of the momentum. This is only tested, on generated tools, the slenderest ones, near ties and perfect spins.
 
 A slender tool doesn't settle any sooner, since the antenna may borrow only 3% of the momentum. So while the page says "Losing energy", it gives the final twirl's speed to two significant digits, and the time that thirty turns of it take at 1×. That's rounded up, to seconds if it's under two minutes, to minutes if it's under two hours, and otherwise to hours. It isn't a countdown, and holds still for the whole flight, at any pace. It's proved that those words depend only on the momentum and the axes, which a flight never changes. The figures are only tested.
+
+**A skip only saves the wait.** "Skip to the twirl" is there, and S works, just while the page says "Losing energy". A skip takes the very steps that waiting would, so it ends in the same twirl, with the same energy, and counts the flips on the way. The balls and the chart then show the last half minute of that flight. It goes on for a second or two of flight after the tool has settled, so that it stays settled.
+
+The page says "Skipping ahead" from the press until the skip is over, and goes on answering meanwhile. Pausing, switching the antenna off or touching the tool stops a skip where it has got to, and it doesn't start again by itself. Changing the pace doesn't stop it.
 
 **Deleting one tool, putting it back or working on it never loses another.** Delete removes just its own entry, at once and in every tab, even if another is just like it. A notice offers "Put it back", which returns it to its place in the list. Neither touches what's in the cabin or on the bench. A later change to a deleted tool, including Undo or Redo, keeps it anew and replaces no other entry.
 
