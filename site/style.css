@@ -44,6 +44,8 @@ h1, h2, p { margin: 0 }
 .caption strong { font-size: 1.15rem; color: var(--chalk) }
 .forecast { color: var(--chalk) }
 .playback { bottom: 1rem; right: 1.5rem }
+/* It stands above the other buttons, so that they don't move when it comes or goes. */
+.skip { position: absolute; right: 0; bottom: calc(100% + 0.3rem) }
 
 /* The panel of controls. */
 .panel {

@@ -3,7 +3,7 @@ import ./hand
 import ./keys
 import ./orbit
 import ./rules/flight { Flight }
-import ./timekeeper  // Its task starts with the page.
+import ./timekeeper  // Its tasks start with the page.
 import ./views/axis_list { AxisList }
 import ./views/builder { Builder }
 import ./views/controls { Playback, ThrowSettings, Toolbox }

@@ -1,7 +1,8 @@
 // The state of the tool that's floating in the cabin. Only this file can replace the flight, so
 // each function here that changes it has a claim that says how.
 import browser
-import ./rules/flight { Flight }
+import ./rules/behavior { Behavior }
+import ./rules/flight { Flight, steps_a_second }
 import ./rules/geometry { Vector, turn_by, vector }
 import ./rules/logbook { Logbook }
 import ./rules/map_spot { MapSpot }
@@ -35,6 +36,10 @@ pub var antenna = Whip {}
 pub var pace = Pace.normal
 pub var is_paused = window.match_media("(prefers-reduced-motion: reduce)").matches
 pub var is_held = false
+pub var is_skipping = false
+
+// This is just when the caption says "Losing energy". A tool that's held or on the bench is at rest.
+pub live can_skip = not @is_paused and not @is_skipping and Behavior.of(@motion) == :draining
 
 // The spot on the map that this flight was thrown from, if it was.
 var thrown_from: MapSpot? = sharing.throw_in_address()?.spot
@@ -145,6 +150,7 @@ fn launch(new_motion: Flight) {
   @book = Logbook()
   @is_held = false
   @is_paused = false
+  @is_skipping = false
 }
 
 pub fn set_antenna(is_on: Bool) {
@@ -152,6 +158,7 @@ pub fn set_antenna(is_on: Bool) {
   claim identical(@motion.flips, old @motion.flips) and @motion.has_antenna == is_on
 
   @motion.set_antenna(is_on)
+  if not is_on { @is_skipping = false }
 }
 
 pub fn set_pace(new_pace: Pace) {
@@ -164,6 +171,7 @@ pub fn toggle_pause() {
   claim identical(@motion, old @motion)
 
   @is_paused = not @is_paused
+  @is_skipping = false
 }
 
 pub fn step() {
@@ -173,4 +181,17 @@ pub fn step() {
   @motion.step()
   @antenna.step(@motion.own_spin())
   @book.note(@motion)
+}
+
+pub fn start_skip() {
+  if @can_skip { @is_skipping = true }
+}
+
+// A skip takes the same steps as waiting does, so it misses no flip and no part of the spin's path.
+// Rounding can blur the moment of settling, so it ends only after a second that began settled.
+pub fn skip_a_second() {
+  if not @is_skipping { return }
+  was_settled = Behavior.of(@motion) == :settled
+  for _ in 0..steps_a_second { step() }
+  if was_settled and Behavior.of(@motion) == :settled { @is_skipping = false }
 }

@@ -2,9 +2,12 @@
 import ./orbit
 import ./rules/flight { step_seconds }
 
+// How much of a flight is skipped at a time. It's about a hundredth of a second's work.
+const burst_seconds = 20
+
 // Every step is the same length, so the motion doesn't depend on the screen's frame rate.
 task pass_time {
-  run while orbit.mode == :spinning and not orbit.is_paused
+  run while orbit.mode == :spinning and not orbit.is_paused and not orbit.is_skipping
 
   var last_frame = await Window.next_frame()
   var owed_seconds = 0.0
@@ -18,5 +21,16 @@ task pass_time {
       orbit.step()
       owed_seconds -= step_seconds
     }
+  }
+}
+
+// The page draws and takes input between bursts. They don't wait for a frame, so that a screen with
+// a low frame rate doesn't slow the skip.
+task skip_ahead {
+  run while orbit.is_skipping
+
+  loop {
+    await sleep(4ms)
+    for _ in 0..burst_seconds { orbit.skip_a_second() }
   }
 }

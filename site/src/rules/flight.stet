@@ -7,7 +7,8 @@ import ./flips { Flips }
 import ./geometry { Turn, Vector, turn_by }
 import ./ranking { Rank }
 
-pub const step_seconds = 1.0 / 480.0
+pub const steps_a_second = 480
+pub const step_seconds = 1.0 / F64(steps_a_second)
 
 // The largest share of the momentum that a flailing antenna holds, which sets how fast it drains.
 const antenna_share = 0.03

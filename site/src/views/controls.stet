@@ -1,4 +1,4 @@
-// The controls for choosing a tool, throwing it, and slowing or stopping time.
+// The controls for choosing a tool, throwing it, and slowing, stopping or skipping time.
 import icons { Icon }
 import ../kept
 import ../orbit { Pace }
@@ -78,6 +78,9 @@ pub view AntennaSwitch() {
 
 pub view Playback() {
   <div class="playback row">
+    if orbit.can_skip {
+      <button class="skip primary small" on.click={orbit.start_skip()}>"Skip to the twirl"</button>
+    }
     <button
       class="icon"
       aria-label={if orbit.is_paused { "Play" } else { "Pause" }}

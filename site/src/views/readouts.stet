@@ -38,6 +38,8 @@ pub view Caption() {
     ("Paused", "Press play, or flick it.")
   } else if orbit.is_held {
     ("In your hand", "Let go while you're moving to flick it.")
+  } else if orbit.is_skipping {
+    ("Skipping ahead", "Hurrying through the wait. Pause to stop here.")
   } else {
     caption(Behavior.of(orbit.motion))
   }

@@ -1,0 +1,138 @@
+import test_tabs { BrowserTab, becomes_true, css, wait }
+import ./visitor { arrive, click_each, fields, flip_count, shown }
+
+with test_tabs
+
+const button = "Skip to the twirl"
+
+// The slenderest tool, which takes 32 hours to settle from this throw. Its wobble grows steadily.
+const longest_wait = "/?tool=uuuuudddddddddd&tilt=90&bearing=0&rpm=10&antenna=on"
+
+fn says(tab: BrowserTab) -> Text { shown(tab, ".caption strong") }
+
+fn has_button(tab: BrowserTab) -> Bool { tab.count(css("button", text: button)) == 1 }
+
+fn skip_within(tab: BrowserTab, time: Duration) {
+  tab.click(button)
+  expect becomes_true(time, () => says(tab) == "Settled")
+}
+
+test "the satellite skips to its twirl, and a minute later it's just the same" {
+  set_time_limit(120s)
+  tab = arrive()
+  click_each(tab, ["Satellite", "Floppy antenna", "Spin about A"])
+  expect shown(tab, ".forecast")
+    == "Heading for a flat twirl at 44 rpm. That takes 42 seconds at most."
+  skip_within(tab, 2s)
+  for time in [0s, 1m] {
+    wait(time)
+    expect shown(tab, ".caption strong, .momentum, .energy") == "Settled | 11.19 g·m²/s | 25.6 mJ"
+    expect not has_button(tab)
+  }
+}
+
+test "a skip isn't a throw or a touch" {
+  address = "/?tool=ll2rrrr2lluuu2&tilt=35&bearing=90&rpm=70&antenna=on"
+  tab = arrive(address)
+  tab.click("¼×")
+  tab.type("Tilt", "60")
+  skip_within(tab, 2s)
+  expect shown(tab, ".momentum, .energy") == "30.16 g·m²/s | 81.1 mJ"
+  expect shown(tab, ".playback [aria-pressed=true]") == "¼×" and tab.is_checked("Floppy antenna")
+  expect fields(tab) == "60, 90" and tab.address() == address
+  tab.type("Speed", "140")
+  expect shown(tab, ".caption strong, .momentum") == "Losing energy | 60.32 g·m²/s"
+  expect has_button(tab)
+}
+
+// The Crank is the slowest of them, and A is the slowest axis.
+test "a ready-made tool at 70 rpm gets there within two seconds" {
+  set_time_limit(120s)
+  tab = arrive()
+  tab.click("Floppy antenna")
+  tab.type("Aim off by", "1")
+  for name in ["T-handle", "Wing nut", "H-frame", "Crank", "Satellite", "Wheel"] {
+    click_each(tab, [name, "Spin about A"])
+    skip_within(tab, 2s)
+  }
+}
+
+test "a skip counts the flips, and leaves the energy, that waiting does" {
+  set_time_limit(120s)
+  tab = arrive()
+  click_each(tab, ["Wing nut", "Floppy antenna", "4×", "Spin about A"])
+  expect becomes_true(30s, () => says(tab) == "Settled")
+  waited = shown(tab, ".counter, .momentum, .energy")
+  expect flip_count(tab) != "0"
+  for head_start in [0s, 5s] {
+    tab.click("Spin about A")
+    wait(head_start)
+    skip_within(tab, 2s)
+    expect shown(tab, ".counter, .momentum, .energy") == waited
+  }
+}
+
+test "a long skip says so, and goes on through whatever doesn't touch the tool" {
+  set_time_limit(120s)
+  tab = arrive(longest_wait)
+  tab.click(button)
+  for label in ["4×", "Spin it", "Copy a link to this throw", "Keys"] {
+    wobble = shown(tab, ".wobble")
+    tab.click(label)
+    wait(400ms)
+    expect says(tab) == "Skipping ahead" and not has_button(tab) and shown(tab, ".wobble") != wobble
+  }
+}
+
+test "pausing or switching the antenna off stops a skip for good, where it has got to" {
+  set_time_limit(120s)
+  (stop, resume) = each(("Pause", "Play"), ("Floppy antenna", "Floppy antenna"))
+  tab = arrive(longest_wait)
+  at_first = shown(tab, ".wobble")
+  tab.click(button)
+  wait(400ms)
+  tab.click(stop)
+  wobble = shown(tab, ".wobble")
+  expect says(tab) != "Skipping ahead" and wobble != at_first
+  wait(1s)
+  tab.click(resume)
+  wait(1s)
+  expect says(tab) == "Losing energy" and has_button(tab) and shown(tab, ".wobble") == wobble
+}
+
+test "so does touching the tool" {
+  set_time_limit(120s)
+  (touch, word) = each(
+    ("Spin about A", "Losing energy"),
+    ("Throw from here", "Losing energy"),
+    ("Speed", "Losing energy"),
+    ("drag", "In your hand"),
+    ("Build your own", "On the bench"),
+  )
+  tab = arrive(longest_wait)
+  tab.click(button)
+  wait(100ms)
+  match touch {
+    "Speed" => tab.type("Speed", "15")
+    "drag" => {
+      tab.point_at(css(".scene"), 300.0, 300.0)
+      tab.pointer_down()
+      tab.point_at(css(".scene"), 350.0, 300.0)
+    }
+    else => tab.click(touch)
+  }
+
+  wait(1s)
+  expect says(tab) == word
+}
+
+test "a tool that's chosen during a skip is thrown as usual" {
+  tab = arrive("/?tool=uuu")
+  tab.type("Speed", "10")
+  click_each(tab, ["Floppy antenna", "Spin about A", button])
+  expect says(tab) == "Skipping ahead"
+  tab.click("Wheel")
+  expect shown(tab, ".momentum") == "3.322 g·m²/s"
+  wait(10s)
+  expect says(tab) == "Losing energy"
+}
