@@ -14,6 +14,7 @@ pub type Shortcut =
   | turn(Direction)
   | flick(Direction)
   | pause
+  | skip
   | step_back
   | step_forward
 
@@ -33,6 +34,7 @@ const in_flight: List<Command<Shortcut>> = [
   Command { id: :flick(:up), label: "Flick it up", keys: "shift+i" },
   Command { id: :flick(:down), label: "Flick it down", keys: "shift+k" },
   Command { id: :pause, label: "Pause or play", keys: "p" },
+  Command { id: :skip, label: "Skip to the twirl", keys: "s" },
 ]
 
 const on_bench: List<Command<Shortcut>> = [
@@ -55,6 +57,7 @@ fn obey(shortcut: Shortcut) {
     :turn(way) => drag(rolled(way, turn_degrees.to_radians()), geometry.zero)
     :flick(way) => drag(geometry.zero, rolled(way, throws.radians_a_second(orbit.aim.rpm)))
     :pause => orbit.toggle_pause()
+    :skip => orbit.start_skip()
     :step_back => workshop.step_back()
     :step_forward => workshop.step_forward()
   }

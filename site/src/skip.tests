@@ -3,18 +3,24 @@ import ./visitor { arrive, click_each, fields, flip_count, shown }
 
 with test_tabs
 
-const button = "Skip to the twirl"
+const button = css("button", text: "Skip to the twirl")
 
 // The slenderest tool, which takes 32 hours to settle from this throw. Its wobble grows steadily.
 const longest_wait = "/?tool=uuuuudddddddddd&tilt=90&bearing=0&rpm=10&antenna=on"
 
 fn says(tab: BrowserTab) -> Text { shown(tab, ".caption strong") }
 
-fn has_button(tab: BrowserTab) -> Bool { tab.count(css("button", text: button)) == 1 }
+fn has_button(tab: BrowserTab) -> Bool { tab.count(button) == 1 }
 
 fn skip_within(tab: BrowserTab, time: Duration) {
   tab.click(button)
   expect becomes_true(time, () => says(tab) == "Settled")
+}
+
+fn catch_tool(tab: BrowserTab) {
+  tab.point_at(css(".scene"), 300.0, 300.0)
+  tab.pointer_down()
+  tab.point_at(css(".scene"), 350.0, 300.0)
 }
 
 test "the satellite skips to its twirl, and a minute later it's just the same" {
@@ -114,11 +120,7 @@ test "so does touching the tool" {
   wait(100ms)
   match touch {
     "Speed" => tab.type("Speed", "15")
-    "drag" => {
-      tab.point_at(css(".scene"), 300.0, 300.0)
-      tab.pointer_down()
-      tab.point_at(css(".scene"), 350.0, 300.0)
-    }
+    "drag" => catch_tool(tab)
     else => tab.click(touch)
   }
 
@@ -135,4 +137,75 @@ test "a tool that's chosen during a skip is thrown as usual" {
   expect shown(tab, ".momentum") == "3.322 g·m²/s"
   wait(10s)
   expect says(tab) == "Losing energy"
+}
+
+test "S skips too, even a wait of hours" {
+  set_time_limit(5m)
+  (speed, longest, gauges) = each(
+    ("70", "105 minutes", "51.34 g·cm²/s | 76.9 nJ"),
+    ("10", "13 hours", "7.335 g·cm²/s | 1.57 nJ"),
+  )
+  tab = arrive("/?tool=uuu")
+  tab.type("Speed", speed)
+  click_each(tab, ["Floppy antenna", "Spin about A"])
+  expect shown(tab, ".forecast").ends_with("{longest} at most.")
+  tab.press("s")
+  expect becomes_true(10s, () => says(tab) != "Skipping ahead")
+  expect shown(tab, ".caption strong, .momentum, .energy") == "Settled | {gauges}"
+}
+
+// Each way back to "Losing energy" shows that S didn't leave a skip waiting to start.
+test "unless it's losing energy, there's no button, and S changes nothing" {
+  set_time_limit(120s)
+  (key, click, word, way_back) = each(
+    ("", "Floppy antenna", "Spinning steadily", "Floppy antenna"),
+    ("p", "", "Paused", "Play"),
+    ("j", "", "At rest", "Spin about A"),
+    ("", "Build your own", "On the bench", "Spin it"),
+    ("", "Jack", "Settled", "Wheel"),
+  )
+  tab = arrive()
+  click_each(tab, ["Wheel", "Floppy antenna"])
+  expect has_button(tab)
+  if key.is_empty() { tab.click(click) } else { tab.press(key) }
+  expect says(tab) == word and not has_button(tab)
+  before = tab.screen()
+  tab.press("s")
+  expect tab.screen() == before
+  wait(1s)
+  expect says(tab) == word
+  tab.click(way_back)
+  wait(1s)
+  expect says(tab) == "Losing energy"
+}
+
+test "nor while the tool is in your hand" {
+  tab = arrive()
+  click_each(tab, ["Wheel", "Floppy antenna"])
+  catch_tool(tab)
+  tab.press("s")
+  expect says(tab) == "In your hand" and not has_button(tab)
+}
+
+test "the button can be pressed by keyboard, and the keys work once it's gone" {
+  tab = arrive()
+  click_each(tab, ["Floppy antenna", "Wheel"])
+  for _ in 0..40 {
+    if not tab.is_focused(button) { tab.press("tab") }
+  }
+
+  expect tab.is_focused(button)
+  tab.press("enter")
+  expect becomes_true(2s, () => says(tab) == "Settled")
+  expect shown(tab, ".momentum, .energy") == "23.26 g·m²/s | 43.3 mJ"
+  tab.press("p")
+  expect says(tab) == "Paused"
+  click_each(tab, ["Play", "Floppy antenna"])
+  expect says(tab) == "Spinning steadily"
+}
+
+test "S is listed under Keys" {
+  tab = arrive()
+  tab.click("Keys")
+  expect shown(tab, "details dl").contains("Skip to the twirl S")
 }
