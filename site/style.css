@@ -151,6 +151,9 @@ main:has(.kept) .toasts { max-height: 7rem !important; overflow-y: auto !importa
   .playback { bottom: 0.6rem; right: 0.75rem; --gap: 0.3rem }
 }
 
+/* The buttons are wider on a touch screen. */
+@media (pointer: coarse) { .caption { margin-right: 1.5rem } }
+
 /* On a narrow screen the cabin stays in view, and the controls scroll beneath it. */
 @media (max-width: 60rem) {
   main { display: block; height: auto; min-height: 100dvh }

@@ -1,5 +1,5 @@
-import test_tabs { BrowserTab, becomes_true, css, wait }
-import ./visitor { arrive, click_each, fields, flip_count, shown }
+import test_tabs { BrowserTab, becomes_true, css, open_blank_tab, wait }
+import ./visitor { arrive, click_each, fields, flip_count, is_in_view, shown }
 
 with test_tabs
 
@@ -208,4 +208,28 @@ test "S is listed under Keys" {
   tab = arrive()
   tab.click("Keys")
   expect shown(tab, "details dl").contains("Skip to the twirl S")
+}
+
+test "the button is in view with the cabin, and no control there covers words or another control" {
+  set_time_limit(120s)
+  tab = open_blank_tab()
+  if each(false, true) { tab.add_touch_screen() }
+  tab.visit("/")
+  click_each(tab, ["Satellite", "Floppy antenna", "Spin about A"])
+  for (width, height) in [
+    (360, 740), (1024, 768), (320, 568), (740, 360), (980, 560), (1400, 900),
+  ] {
+    tab.resize(width, height)
+
+    // A phone on its side has to be scrolled back to the cabin.
+    if height < 400 { tab.scroll_by(css("html"), 0.0, -2000.0) }
+    expect [".stage", ".skip", ".forecast"].all(part => is_in_view(tab, part, width, height))
+    expect not tab.overflows_horizontally(css("html, .stage, .caption"))
+    controls = tab.bounding_boxes(css(".stage button"))
+    words = tab.bounding_boxes(css(".caption, .counter, hgroup"))
+    skip = tab.bounding_box(button)
+    expect controls.size == 5 and controls.count(other => other.overlaps(skip)) == 1
+    expect not controls.any(control => words.any(other => other.overlaps(control)))
+    click_each(tab, ["Pause", "Play", "¼×", "4×", "1×"])
+  }
 }
