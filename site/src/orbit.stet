@@ -38,7 +38,8 @@ pub var is_paused = window.match_media("(prefers-reduced-motion: reduce)").match
 pub var is_held = false
 pub var is_skipping = false
 
-// This is just when the caption says "Losing energy". A tool that's held or on the bench is at rest.
+// This is just when the caption says "Losing energy". A tool that's held or on the bench is at
+// rest.
 pub live can_skip = not @is_paused and not @is_skipping and Behavior.of(@motion) == :draining
 
 // The spot on the map that this flight was thrown from, if it was.

@@ -233,3 +233,26 @@ test "the button is in view with the cabin, and no control there covers words or
     click_each(tab, ["Pause", "Play", "¼×", "4×", "1×"])
   }
 }
+
+// Pausing takes the button away, and the label then goes back to where the button was.
+test "the momentum's label moves up if the button would cover it" {
+  set_time_limit(120s)
+  tab = arrive()
+  tab.resize(360, 740)
+  tab.click("Floppy antenna")
+  tab.point_at(css(".scene"), 200.0, 170.0)
+  tab.pointer_down()
+  for step in 1..=6 {
+    wait(20ms)
+    tab.point_at(css(".scene"), 200.0 - 4.0 * F64(step), 170.0 + 4.0 * F64(step))
+  }
+
+  tab.pointer_up()
+  skip = tab.bounding_box(button)
+  for is_lifted in [true, false] {
+    wait(400ms)
+    row = List.filled_by(55, i => tab.color_at(css(".scene"), skip.x + 2.0 * F64(i), skip.y - 27.0))
+    expect (row.count(color => color.a > 150 and color.r > 200 and color.b > 200) > 10) == is_lifted
+    tab.press("p")
+  }
+}

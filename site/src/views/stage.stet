@@ -1,5 +1,6 @@
 // The cabin, and the tool in it.
 import browser
+import page { Rect }
 import ../draw/bench
 import ../draw/cabin
 import ../draw/camera { Frame }
@@ -38,7 +39,14 @@ fn paint_cabin(canvas: HTMLCanvasElement) {
 fn paint_scene(pen: Pen, frame: Frame) {
   (shown, motion) = (orbit.shown, orbit.motion)
   match orbit.mode {
-    :spinning => scene.draw(pen, frame, shown, motion, orbit.antenna, orbit.book.samples)
+    :spinning =>
+      scene.draw(pen, frame, shown, motion, orbit.antenna, orbit.book.samples, skip_button())
     :building => bench.draw(pen, frame, shown, motion.attitude, workshop.selected)
   }
+}
+
+// Where "Skip to the twirl" is on the canvas, if it's there.
+fn skip_button() -> Rect? {
+  (button, canvas) = (try page.rect(".skip"), try page.rect(".scene"))
+  Rect { ..button, x: button.x - canvas.x, y: button.y - canvas.y }
 }
