@@ -58,7 +58,7 @@ The proofs are about calls that return, so none rules out a panic. Those about t
 
 A slender tool doesn't settle any sooner, since the antenna may borrow only 3% of the momentum. So while the page says "Losing energy", it gives the final twirl's speed to two significant digits, and the time that thirty turns of it take at 1×. That's rounded up, to seconds if it's under two minutes, to minutes if it's under two hours, and otherwise to hours. It isn't a countdown, and holds still for the whole flight, at any pace. It's proved that those words depend only on the momentum and the axes, which a flight never changes. The figures are only tested.
 
-**A skip only saves the wait.** "Skip to the twirl" is there, and S works, just while the page says "Losing energy". A skip takes the very steps that waiting would, so it ends in the same twirl, with the same energy, and counts the flips on the way. The balls and the chart then show the last half minute of that flight. It goes on for a second or two of flight after the tool has settled, so that it stays settled.
+**A skip only saves the wait.** "Skip to the twirl" is there, and S works, just while the page says "Losing energy". A skip takes the very steps that waiting would, so it ends in the same twirl, with the same energy, and counts the flips on the way. The balls and the chart then show the last half minute of that flight. It goes a little past the first moment of "Settled", until the tool is 5% inside that word's limits, so that rounding can't take the word back.
 
 The page says "Skipping ahead" from the press until the skip is over, and goes on answering meanwhile. Pausing, switching the antenna off or touching the tool stops a skip where it has got to, and it doesn't start again by itself. Changing the pace doesn't stop it.
 

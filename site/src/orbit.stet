@@ -49,6 +49,11 @@ var thrown_from: MapSpot? = sharing.throw_in_address()?.spot
 tested claim @motion.axes == @shown.axes
 tested claim (@book.flips.last()?.number else 0) == @motion.flips.count
 
+// The balls join each sample to the next, so a gap in time would be a streak.
+tested claim every i in 1..@book.samples.size {
+  @book.samples[i].seconds - @book.samples[i - 1].seconds < 0.025
+}
+
 fn first_throw(first: Model) -> Flight {
   linked = sharing.throw_in_address() else return throws.aimed(first.axes, Throw {})
   var thrown = throws.from_spot(first.axes, linked.spot, linked.rpm)
@@ -189,10 +194,8 @@ pub fn start_skip() {
 }
 
 // A skip takes the same steps as waiting does, so it misses no flip and no part of the spin's path.
-// Rounding can blur the moment of settling, so it ends only after a second that began settled.
 pub fn skip_a_second() {
   if not @is_skipping { return }
-  was_settled = Behavior.of(@motion) == :settled
   for _ in 0..steps_a_second { step() }
-  if was_settled and Behavior.of(@motion) == :settled { @is_skipping = false }
+  if behavior.is_safely_settled(@motion) { @is_skipping = false }
 }

@@ -1,5 +1,5 @@
 import test_tabs { BrowserTab, becomes_true, css, open_blank_tab, wait }
-import ./visitor { arrive, click_each, fields, flip_count, is_in_view, shown }
+import ./visitor { arrive, click_each, fields, flip_count, is_in_view, on_ball, shown }
 
 with test_tabs
 
@@ -46,6 +46,11 @@ test "a skip isn't a throw or a touch" {
   expect shown(tab, ".momentum, .energy") == "30.16 g·m²/s | 81.1 mJ"
   expect shown(tab, ".playback [aria-pressed=true]") == "¼×" and tab.is_checked("Floppy antenna")
   expect fields(tab) == "60, 90" and tab.address() == address
+
+  // C's solid end is at (0.93, -0.1) on the still ball, and the light glows around it.
+  wait(400ms)
+  (red, _, blue) = on_ball(tab, ".still", 0.93, -0.02)
+  expect red > blue + 40
   tab.type("Speed", "140")
   expect shown(tab, ".caption strong, .momentum") == "Losing energy | 60.32 g·m²/s"
   expect has_button(tab)
@@ -75,6 +80,31 @@ test "a skip counts the flips, and leaves the energy, that waiting does" {
     wait(head_start)
     skip_within(tab, 2s)
     expect shown(tab, ".counter, .momentum, .energy") == waited
+  }
+}
+
+// Whether the yellow path is at each pixel of a line down the still ball.
+fn traced(tab: BrowserTab) -> List<Bool> {
+  box = tab.bounding_box(css(".still"))
+  colors = List.filled_by(280, y => tab.color_at(css(".still"), box.width * 0.55, F64(y + 30)))
+  colors.map(color => color.a > 20 and color.r > color.b + 60)
+}
+
+// An older path is thinner, so this allows two pixels each way.
+test "a skip leaves the path that waiting does, and no other" {
+  set_time_limit(120s)
+  tab = arrive()
+  click_each(tab, ["Satellite", "Floppy antenna", "4×", "Spin about A"])
+  expect becomes_true(10s, () => says(tab) == "Settled")
+  waited = traced(tab)
+  click_each(tab, ["¼×", "Spin about A"])
+  skip_within(tab, 2s)
+  wait(400ms)
+  skipped = traced(tab)
+  expect waited.has(true) and waited.has(false)
+  for y in 2..waited.size - 2 {
+    if skipped[y] { expect waited[y - 2..y + 3].has(true) }
+    if waited[y] { expect skipped[y - 2..y + 3].has(true) }
   }
 }
 

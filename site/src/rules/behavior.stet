@@ -9,6 +9,9 @@ const slight_wobble = 3.0
 // A spin counts as flat once it leans by fewer degrees than this.
 const slight_lean = 1.0
 
+// A spin that's within this share of both of those limits is too far inside for rounding to matter.
+const safe_share = 0.95
+
 // If the best alignment is this close to lining up, the size of a step decides whether it does.
 pub const too_close_to_call = 0.002
 
@@ -40,8 +43,13 @@ pub fn Behavior.of(motion: Flight) -> Behavior {
   if to_spare > -too_close_to_call { :rolling } else { :wobbling }
 }
 
-fn is_flat(motion: Flight) -> Bool {
-  widest_lean(motion) < slight_lean and widest_wobble(motion) < slight_wobble
+// In a slow near tie, rounding can take "Settled" back just after it's first said, but not by now.
+pub fn is_safely_settled(motion: Flight) -> Bool {
+  Behavior.of(motion) == :settled and is_flat(motion, share: safe_share)
+}
+
+fn is_flat(motion: Flight, share: F64 = 1.0) -> Bool {
+  widest_lean(motion) < share * slight_lean and widest_wobble(motion) < share * slight_wobble
 }
 
 // How far from flat the momentum leans, in degrees. That swells and shrinks too, and is widest

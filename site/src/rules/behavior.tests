@@ -2,7 +2,7 @@ import ./geometry { Vector, no_turn, vector }
 import ./model { Model }
 import ./presets { Preset }
 import ./ranking { Rank }
-import ./samples { Addition, lump }
+import ./samples { Addition, NearTie, lump }
 import ./throws
 import ./tool { Tool }
 
@@ -86,4 +86,28 @@ test "no axis of any tool reverses while it's said only to wobble" (
     (word, has_reversed) = watch_every_axis(built, vector(F64(x), F64(y), F64(z) + 0.5))
     expect not (word == :wobbling and has_reversed)
   }
+}
+
+// It starts just short of that, with a final twirl of anything from 10 radians a second down to
+// the slowest throw's 0.0004.
+fn expect_to_stay_settled(tie: NearTie, slowness: u8) {
+  axes = tie.axes()
+  speed = 10.0.pow(1.0 - F64(slowness) / 58.0)
+  lean = (safe_share * (1.0 + 0.05 * speed)).to_radians()
+  var motion = Flight(axes, no_turn, (axes.most + axes.middle.scale(lean.tan())).scale(speed))
+  motion.set_antenna(true)
+  while not is_safely_settled(motion) { motion.step() }
+  for _ in 0..2400 {
+    expect Behavior.of(motion) == :settled
+    motion.step()
+  }
+}
+
+test "once it's safely settled, any near tie stays settled" (tie: NearTie, slowness: u8) {
+  set_time_limit(120s)
+  expect_to_stay_settled(tie, slowness)
+}
+
+test "so does one whose word flickers for over a second after it's first settled" {
+  expect_to_stay_settled(NearTie { is_near_least: false, slenderness: 0, nearness: 220 }, 228)
 }
