@@ -286,3 +286,21 @@ test "the momentum's label moves up if the button would cover it" {
     tab.press("p")
   }
 }
+
+// This takes over 1,200 seconds, and on a phone the ticks are 40 pixels apart.
+test "after a long skip, the chart's times don't run together" {
+  set_time_limit(120s)
+  tab = arrive("/?tool=1ld2urruf3&tilt=90&bearing=0&rpm=10&antenna=on")
+  tab.resize(360, 740)
+  skip_within(tab, 2s)
+  wait(400ms)
+  box = tab.bounding_box(css(".chart"))
+  is_inked = List.filled_by(
+    240,
+    x => [-11.0, -9.0, -7.0].any(
+      y => tab.color_at(css(".chart"), F64(x + 64), box.height + y).a > 0
+    ),
+  )
+  gaps = is_inked.chunks(10).list().count(stretch => not stretch.has(true))
+  expect 5 <= gaps <= 15
+}

@@ -8,6 +8,7 @@ import ./marks
 
 const label_color = "#9aa8c0"
 const tick_seconds = 5
+const letter_pixels = 7.0
 
 // The margins around the plot, in pixels.
 const left = 64.0
@@ -48,9 +49,14 @@ fn draw_band(pen: Pen, plot: Plot, end: F64, name: Str) {
 fn draw_ticks(pen: Pen, plot: Plot) {
   first = plot.start.ceil().to_int_clamped().ceil_div(tick_seconds) * tick_seconds
   last = (plot.start + memory_seconds).floor().to_int_clamped()
+
+  // After a long skip the times may be too wide for every tick to have one.
+  room = plot.spot(F64(tick_seconds), 0.0).x - plot.spot(0.0, 0.0).x
+  is_crowded = F64("{last} s".size) * letter_pixels > room
   for seconds in first..last + 1 by tick_seconds {
     foot = plot.spot(F64(seconds), -1.0)
     ink.line(pen, [plot.spot(F64(seconds), 1.0), foot], "#222c42", 1.0)
+    if is_crowded and seconds % (2 * tick_seconds) != 0 { continue }
     ink.label(pen, "{seconds} s", foot.shifted(0.0, 13.0), label_color, size: 11)
   }
 }
