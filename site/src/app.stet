@@ -29,6 +29,9 @@ claim never uses Flight.new except [
   Builder,
 ]
 
+// A skip never starts by itself.
+claim never uses orbit.start_skip except [keys.obey, Playback]
+
 view Page() {
   <main class="dark" on.keydown={keys.press(event)}>
     <div class="deck">

@@ -50,7 +50,7 @@ pub fn press(event: KeyEvent) {
 }
 
 fn obey(shortcut: Shortcut) {
-  claim if shortcut == :pause { identical(orbit.motion, old orbit.motion) }
+  claim if shortcut is :pause | :skip { identical(orbit.motion, old orbit.motion) }
 
   match shortcut {
     :spin(rank) => orbit.spin_about(rank)

@@ -49,6 +49,11 @@ var thrown_from: MapSpot? = sharing.throw_in_address()?.spot
 tested claim @motion.axes == @shown.axes
 tested claim (@book.flips.last()?.number else 0) == @motion.flips.count
 
+// Only a tool that's flying freely with its antenna is ever skipped ahead.
+tested claim if @is_skipping {
+  @mode == :spinning and @motion.has_antenna and not @is_paused and not @is_held
+}
+
 // The balls join each sample to the next, so a gap in time would be a streak.
 tested claim every i in 1..@book.samples.size {
   @book.samples[i].seconds - @book.samples[i - 1].seconds < 0.025
@@ -63,7 +68,7 @@ fn first_throw(first: Model) -> Flight {
 
 pub fn load(built: Tool) {
   claim identical(@shown.tool, built)
-  claim starts_afresh(@motion, @shown) and @thrown_from is none
+  claim starts_afresh(@motion, @shown) and @thrown_from is none and not @is_skipping
 
   sharing.update_address(built)
   @shown = Model.of(built)
@@ -77,7 +82,7 @@ pub fn set_mode(new_mode: Mode) {
   claim if new_mode == old @mode {
     identical(@motion, old @motion)
   } else {
-    starts_afresh(@motion, @shown) and @thrown_from is none
+    starts_afresh(@motion, @shown) and @thrown_from is none and not @is_skipping
   }
 
   if new_mode == @mode { return }
@@ -90,14 +95,14 @@ pub fn set_mode(new_mode: Mode) {
 
 pub fn spin_about(rank: Rank) {
   claim @aim.rank == rank and identical(@shown, old @shown)
-  claim starts_afresh(@motion, @shown) and @thrown_from is none
+  claim starts_afresh(@motion, @shown) and @thrown_from is none and not @is_skipping
 
   throw(Throw { ..@aim, rank })
 }
 
 pub fn throw(new_aim: Throw) {
   claim @aim == new_aim and identical(@shown, old @shown)
-  claim starts_afresh(@motion, @shown) and @thrown_from is none
+  claim starts_afresh(@motion, @shown) and @thrown_from is none and not @is_skipping
 
   @mode = :spinning
   @aim = new_aim
@@ -106,7 +111,7 @@ pub fn throw(new_aim: Throw) {
 
 pub fn throw_from(spot: MapSpot) {
   claim @thrown_from == spot and @aim == old @aim and identical(@shown, old @shown)
-  claim starts_afresh(@motion, @shown) and not @is_paused
+  claim starts_afresh(@motion, @shown) and not @is_paused and not @is_skipping
   claim @motion.has_antenna == old @motion.has_antenna
 
   launch(throws.from_spot(@shown.axes, spot, @aim.rpm))
@@ -116,7 +121,7 @@ pub fn throw_from(spot: MapSpot) {
 // Throws again, from this flight's spot if it has one.
 pub fn set_speed(rpm: Rpm) {
   claim @aim == Throw { ..old @aim, rpm } and @thrown_from == old @thrown_from
-  claim starts_afresh(@motion, @shown)
+  claim starts_afresh(@motion, @shown) and not @is_skipping
 
   spot = @thrown_from else return throw(Throw { ..@aim, rpm })
   @aim.rpm = rpm
@@ -126,7 +131,7 @@ pub fn set_speed(rpm: Rpm) {
 // Stops the tool, and turns it about a line in the cabin.
 pub fn turn_in_hand(turn: Vector) {
   claim starts_afresh(@motion, @shown) and @motion.momentum == geometry.zero
-  claim @thrown_from is none
+  claim @thrown_from is none and not @is_skipping
 
   launch(throws.at_rest(@shown.axes, turn_by(turn).times(@motion.attitude)))
   @is_held = true
@@ -148,6 +153,7 @@ fn launch(new_motion: Flight) {
   claim identical(@motion.momentum, new_motion.momentum)
   claim identical(@shown, old @shown) and @aim == old @aim
   claim @thrown_from is none and not @is_paused and @motion.has_antenna == old @motion.has_antenna
+  claim not @is_skipping
 
   has_antenna = @motion.has_antenna
   @motion = new_motion
@@ -162,19 +168,20 @@ fn launch(new_motion: Flight) {
 pub fn set_antenna(is_on: Bool) {
   claim identical(@motion.momentum, old @motion.momentum)
   claim identical(@motion.flips, old @motion.flips) and @motion.has_antenna == is_on
+  claim @is_skipping == (old @is_skipping and is_on)
 
   @motion.set_antenna(is_on)
   if not is_on { @is_skipping = false }
 }
 
 pub fn set_pace(new_pace: Pace) {
-  claim identical(@motion, old @motion)
+  claim identical(@motion, old @motion) and @is_skipping == old @is_skipping
 
   @pace = new_pace
 }
 
 pub fn toggle_pause() {
-  claim identical(@motion, old @motion)
+  claim identical(@motion, old @motion) and not @is_skipping
 
   @is_paused = not @is_paused
   @is_skipping = false
@@ -183,6 +190,7 @@ pub fn toggle_pause() {
 pub fn step() {
   claim identical(@motion.momentum, old @motion.momentum)
   claim @motion.has_shown_counter(old @motion.flips.seen)
+  claim identical(@motion, stepped(old @motion)) and @motion.has_antenna == old @motion.has_antenna
 
   @motion.step()
   @antenna.step(@motion.own_spin())
@@ -190,12 +198,47 @@ pub fn step() {
 }
 
 pub fn start_skip() {
+  claim identical(@motion, old @motion) and @is_paused == old @is_paused
+  claim @pace == old @pace and @aim == old @aim and @thrown_from == old @thrown_from
+  claim @is_skipping == (old @is_skipping or (not @is_paused and Behavior.of(@motion) == :draining))
+
   if @can_skip { @is_skipping = true }
 }
 
 // A skip takes the same steps as waiting does, so it misses no flip and no part of the spin's path.
 pub fn skip_a_second() {
+  claim identical(@motion, waited(old @motion, if old @is_skipping { steps_a_second } else { 0 }))
+  claim identical(@motion.momentum, old @motion.momentum)
+  claim @motion.has_antenna == old @motion.has_antenna and @is_paused == old @is_paused
+  claim @pace == old @pace and @aim == old @aim and @thrown_from == old @thrown_from
+
+  // It never starts a skip, and never leaves one short of the twirl.
+  claim if not old @is_skipping { not @is_skipping }
+  claim if old @is_skipping and not @is_skipping { Behavior.of(@motion) == :settled }
+
   if not @is_skipping { return }
-  for _ in 0..steps_a_second { step() }
+  for count in 0..steps_a_second {
+    invariant identical(@motion, waited(old @motion, count))
+    invariant identical(@motion.momentum, old @motion.momentum)
+    invariant @motion.has_antenna == old @motion.has_antenna and @is_paused == old @is_paused
+    invariant @pace == old @pace and @aim == old @aim and @thrown_from == old @thrown_from
+    invariant @is_skipping
+
+    step()
+    prove identical(waited(old @motion, count + 1), stepped(waited(old @motion, count)))
+  }
+
   if behavior.is_safely_settled(@motion) { @is_skipping = false }
+}
+
+// Only claims call this. It can't be a spec function, since a step isn't proved to return.
+fn stepped(before: Flight) -> Flight {
+  var after = copy before
+  after.step()
+  after
+}
+
+// Where waiting for this many steps leaves a flight.
+spec fn waited(before: Flight, steps: Int) -> Flight {
+  if steps <= 0 { before } else { stepped(waited(before, steps - 1)) }
 }
