@@ -58,9 +58,13 @@ The proofs are about calls that return, so none rules out a panic. Those about t
 
 A slender tool doesn't settle any sooner, since the antenna may borrow only 3% of the momentum. So while the page says "Losing energy", it gives the final twirl's speed to two significant digits, and the time that thirty turns of it take at 1×. That's rounded up, to seconds if it's under two minutes, to minutes if it's under two hours, and otherwise to hours. It isn't a countdown, and holds still for the whole flight, at any pace. It's proved that those words depend only on the momentum and the axes, which a flight never changes. The figures are only tested.
 
-**A skip only saves the wait.** "Skip to the twirl" is there, and S works, just while the page says "Losing energy". A skip takes the very steps that waiting would, so it ends in the same twirl, with the same energy, and counts the flips on the way. The balls and the chart then show the last half minute of that flight. It goes a little past the first moment of "Settled", until the tool is 5% inside that word's limits, so that rounding can't take the word back.
+**A skip only saves the wait.** "Skip to the twirl" is there, and S works, just while the page says "Losing energy". A skip takes the very steps that waiting would, so it ends in the same twirl, with the same energy, and counts the flips on the way. The balls and the chart then show the last half minute of that flight, and the chart labels every other tick if its times would run together. It goes a little past the first moment of "Settled", until the tool is 5% inside that word's limits, so that rounding can't take the word back.
 
-The page says "Skipping ahead" from the press until the skip is over, and goes on answering meanwhile. Pausing, switching the antenna off or touching the tool stops a skip where it has got to, and it doesn't start again by itself. Changing the pace doesn't stop it.
+The page says "Skipping ahead" from the press until the skip is over, and goes on answering meanwhile. Pausing, switching the antenna off or touching the tool stops a skip where it has got to, and it doesn't start again by itself. Changing the pace doesn't stop it. The longer the wait, the longer the skip. Timed by hand on a desktop, the Crank's three minutes took a quarter of a second, and the slenderest tool's 32 hours at 10 rpm took a minute and a half, at 60 frames a second throughout.
+
+- Proved: each second of a skip leaves the flight just as that many ordinary steps would, and leaves the momentum, the antenna, the pace, the speed and the flight's spot alone. A skip that ends by itself ends with the tool settled. Asking for one starts it just when the tool is losing energy and isn't paused, and otherwise changes nothing of the flight. Pausing, switching the antenna off, a throw, a catch, a new tool or a change of tab stops it.
+- Checked by the compiler: only a shortcut or the cabin's buttons can ask for a skip.
+- Only tested: that a skip does end, that the tool then stays settled, even in a slow near tie, and that the path on the balls has no gaps in time. So are when the button shows and where, the picked spot and the address, and that the page answers during a skip. The tests' clock is simulated, so the two seconds that a ready-made tool may take at 70 rpm were also timed by hand.
 
 **Deleting one tool, putting it back or working on it never loses another.** Delete removes just its own entry, at once and in every tab, even if another is just like it. A notice offers "Put it back", which returns it to its place in the list. Neither touches what's in the cabin or on the bench. A later change to a deleted tool, including Undo or Redo, keeps it anew and replaces no other entry.
 
@@ -77,6 +81,6 @@ The antenna is a model of lost energy, and not of a wire. It weighs nothing, dra
 
 ## The code
 
-In site/src, rules/ has the physics and its claims, with no vars or views, and rules/proofs/ has the longer lemmas. draw/ paints the canvases, and views/ has the markup. The state is in orbit.stet (the flight), workshop.stet (edits), kept.stet (the kept tools), hand.stet (the pointer) and picker.stet (the map's spot and turn, with the two fields that are tied to it), and timekeeper.stet steps the flight.
+In site/src, rules/ has the physics and its claims, with no vars or views, and rules/proofs/ has the longer lemmas. draw/ paints the canvases, and views/ has the markup. The state is in orbit.stet (the flight), workshop.stet (edits), kept.stet (the kept tools), hand.stet (the pointer) and picker.stet (the map's spot and turn, with the two fields that are tied to it), and timekeeper.stet steps the flight, at its pace or in a skip's short bursts.
 
 The page uses Stet's look, icons, tabs, dialog, toasts, shortcuts, gestures and undo. It leaves out extra/zoomable, which pans a flat picture, since a drag here turns the tool or the map, and the view always fits it. The kept tools aren't in one of widgets/menus, since a menu's item can't hold a Delete and a popover hides the notices, or in extra/data_table, since they have one order and no columns.
