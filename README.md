@@ -17,35 +17,35 @@ It's written in Stet, whose pages are experimental, and it has been tried only i
 
 ## The rules that it keeps
 
-The proofs are about calls that return, so none rules out a panic. Those about the page's handlers rest on Stet's experimental model of a page.
+Three gaps apply to every rule below. What the page draws and prints is only tested, and so is that each control does the job that it's meant to, and no other. No proof rules out a panic. And the proofs about the page's state rest on Stet's experimental model of a page.
 
 **The axis marked unstable has the middle resistance, and ties are shown as ties.** Masses and lengths are whole numbers, so ties are found exactly, with no tolerance. Resistances that only nearly tie get as many decimals as it takes to tell them apart.
 
-- Proved: for every tool, the inertia tensor is the textbook's sum over its rods and bolts. Just those axes are marked tied whose exact resistances are equal, by the textbook's test for equal roots, and otherwise B alone is unstable. An axis is marked unstable, and colored so, exactly when one other's figure is less and one's is more.
+- Proved: for every tool, the inertia tensor is the textbook's sum over its rods and bolts. Axes are marked tied just when their exact resistances are equal. With no tie, B alone is marked and colored as unstable, and its rounded resistance lies between the other two.
 - Checked on every call: the rounded resistances are in order, and from 0.5 to a billion g·cm².
 - Only tested: the mass and place of each rod and bolt, the directions of the axes and their rounded resistances, and the decimals that are printed. Each axis is compared with the momentum of the tool's parts, to twelve digits.
 
 **Untouched, the tool keeps its angular momentum.** The momentum is what's stored, and the spin is worked out from it.
 
-- Proved: no method of a flight changes its stored momentum by a single bit, or takes back a flip. The page keeps both through a step of time, a pause, a change of pace, the antenna's switch, and a pointer that lifts or is canceled without having caught the tool.
-- Checked by the compiler: a new flight can start only from the ways of touching the tool that app.stet lists. Those are a drag, a shortcut, the two sliders, the Spin buttons, "Throw from here", choosing or editing a tool, changing tabs, and opening the page. In the list of kept tools, only choosing one can, so opening it, deleting and putting back can't. Only orbit.stet can replace a flight. That doesn't stop a new function there from putting back an earlier flight.
+- Proved: a flight's stored momentum never changes, by a single bit, and its flip count never falls. The page keeps that same flight as time passes, and through a pause, a change of pace, the antenna's switch, and a press that ends without having caught the tool.
+- Checked by the compiler: a new flight starts only through the code for a drag, a shortcut, the two sliders, the Spin buttons, "Throw from here", choosing or editing a tool, changing tabs or opening the page. In the list of kept tools, it starts only through the code for choosing one. This check wouldn't notice another control calling that code, or an earlier flight being put back.
 - Only tested: that a click or a passing pointer doesn't catch the tool, and that the tool moves as its momentum says. On generated tools, thrown or flicked, the momentum measured from how each rod and bolt moves is within 0.1% of it, and the energy holds as well. A flailing antenna borrows up to 3% of the momentum until the tool settles. The gauges are within 0.05% of the momentum and 0.5% of the energy, for a tool of any weight.
 
 **Each reversal adds exactly one to the flip count.** A reversal is the unstable axis going from within 45° of the momentum to within 45° of its opposite, or back. A smaller swing is a wobble. A tool with a tie has no unstable axis, so it counts no flips, even if it goes end over end, and "none with a tie" stands under its count. Catching or throwing the tool starts the count again.
 
-- Proved: a flight's count always equals the number of reversals in the directions that its counter has been shown. Each step on the page shows it the direction of the axis that's marked unstable, once. A throw, a catch or a new tool starts at zero, with the axes of the tool that's shown, and a tool with a tie stays at zero.
+- Proved: the direction of the axis that's marked unstable is read once at each step of time, and the count always equals the number of reversals in those readings. A throw, a catch or a new tool starts at zero, with the axes of the tool that's shown, and a tool with a tie stays at zero.
 - Only tested: the geometry that gives that direction, the timing, and the numbers on the chart. Generated flicks are counted a second way, from the cabin, and four tools each make fifty flips in step with the textbook's formula.
 
 **A throw spins the tool about the axis that it names, and a flick spins it the way that it was dragged.** About a stable axis and with no antenna, it never strays further than its aim was off. A canceled drag leaves the tool at rest, and with several fingers it's held until the last one lifts. All of this is only tested.
 
 **What the map says is what happens.** With no antenna, unless it's too close to call, the spin stays within 1° of the marked path, and flips just if the outlook says so. Every interval is within 1% of the outlook's, or 0.01 s if that's more. It's too close to call only where one degree more or less, in either field, would cross a dividing line or the shading's edge. Even there it's called, unless the size of a flight's steps could matter.
 
-- Proved: the outlook speaks of a tie just when an axis is marked tied. It's too close to call only if it puts a neighboring spot on the other side of a border.
-- Only tested: where those borders are, which spots are neighbors, the paths, the intervals and the words. Throws from generated spots are flown and compared with their outlook, on generated tools, on ties as near as a billionth, and beside the borders at the top speed. Those flights last a minute at most, so a slower flip's interval isn't measured. The shading is read back from the canvas, and compared with the outlook.
+- Proved: the outlook speaks of a tie just when an axis is marked tied. It says "Too close to call" only if, by its own reckoning, a neighboring spot is across a dividing line or the shading's edge.
+- Only tested: where those lines and edges are, which spots are neighbors, the paths, the intervals and the words. Throws from generated spots are flown and compared with their outlook, on generated tools, on ties as near as a billionth, and beside the borders at the top speed. Those flights last a minute at most, so a slower flip's interval isn't measured. The shading is read back from the canvas, and compared with the outlook.
 
 **A tool has dividing lines and shading just when it has no tie,** however nearly it ties. It's proved that they're in the list of what the map draws just when no axis is marked tied. Drawing them is only tested. In a near tie, the two lines and the loops between them can be less than a pixel apart.
 
-**Picking, typing, turning the map and copying a link never change a flight's momentum or count.** The compiler checks that none of them can start a flight, and it's proved that picking and turning leave it just as it was. A field that's given anything but a whole number in its range turns red, and goes back to what it held when you leave it. A notice says why, unless it was only left empty. That's only tested.
+**Picking, typing, turning the map and copying a link never change a flight's momentum or count.** A field that's given anything but a whole number in its range turns red, and goes back to what it held when you leave it. A notice says why, unless it was only left empty. It's proved that picking a spot and turning the map leave the flight just as it was. The rest is only tested.
 
 **Speed throws again from the flight's own spot.** It's proved that "Throw from here" remembers its spot, unpauses and leaves the antenna as it is, that Speed keeps that spot, and that any other throw, a catch, a new tool or a change of tab forgets it. That the tool then spins along the spot is only tested.
 
@@ -62,18 +62,18 @@ A slender tool doesn't settle any sooner, since the antenna may borrow only 3% o
 
 The page says "Skipping ahead" from the press until the skip is over, and goes on answering meanwhile. Pausing, switching the antenna off or touching the tool stops a skip where it has got to, and it doesn't start again by itself. Changing the pace doesn't stop it. The longer the wait, the longer the skip. Timed by hand on a desktop, the Crank's three minutes took a quarter of a second, and the slenderest tool's 32 hours at 10 rpm took a minute and a half, at 60 frames a second throughout.
 
-- Proved: each second of a skip leaves the flight just as that many ordinary steps would, and leaves the momentum, the antenna, the pace, the speed and the flight's spot alone. A skip that ends by itself ends with the tool settled. Asking for one starts it just when the tool is losing energy and isn't paused, and otherwise changes nothing of the flight. Pausing, switching the antenna off, a throw, a catch, a new tool or a change of tab stops it.
-- Checked by the compiler: only a shortcut or the cabin's buttons can ask for a skip.
-- Only tested: that a skip does end, that the tool then stays settled, even in a slow near tie, and that the path on the balls has no gaps in time. So are when the button shows and where, the picked spot and the address, and that the page answers during a skip. The tests' clock is simulated, so the two seconds that a ready-made tool may take at 70 rpm were also timed by hand.
+- Proved: each second of a skip leaves the flight just as that many ordinary steps would, and leaves the momentum, the antenna, the pace, the speed and the flight's spot alone. A skip that ends by itself ends on a flight that the page calls "Settled". Asking for a skip starts one just when the tool is losing energy and isn't paused, and the asking itself never changes the flight. Pausing, switching the antenna off, a throw, a catch, a new tool or a change of tab stops it.
+- Checked by the compiler: the code that asks for a skip is reached only through a shortcut or the cabin's buttons.
+- Only tested: that a skip never starts or restarts by itself, that it does end, and that it ends in the twirl that was forecast and stays there, even in a slow near tie. It's also only tested that the path on the balls has no gaps, that the picked spot and the address stay as they are, and that the page answers during a skip. The tests' clock is simulated, so the two seconds that a ready-made tool may take at 70 rpm were also timed by hand.
 
-**Deleting one tool, putting it back or working on it never loses another.** Delete removes just its own entry, at once and in every tab, even if another is just like it. A notice offers "Put it back", which returns it to its place in the list. Neither touches what's in the cabin or on the bench. A later change to a deleted tool, including Undo or Redo, keeps it anew and replaces no other entry.
+**Deleting one tool, putting it back or working on it never loses another.** Delete removes just its own entry, at once and in every tab, even if another is just like it. A notice offers "Put it back", which returns it to its place in the list. Neither touches what's in the cabin or on the bench. Each deletion has its own notice, which lasts ten seconds, and F8 goes to the newest. A later change to a deleted tool, including Undo or Redo, keeps it anew and replaces no other entry.
 
-Undoing a tool's first change still leaves nothing, since the tool is then the ready-made or linked one again. Each deletion has its own notice, which lasts ten seconds, and F8 goes to the newest.
+Undoing a tool's first change takes it off the list, since it's then the ready-made or linked one again. Undo goes on back through the tools that you worked on before it, so it can take those off too. Redo brings them back, but only until you choose or change a tool. Undo and Redo last until the page is closed or reloaded.
 
-- Proved: keeping a change adds that tool as the latest, and drops only the entry that it's told to replace, and only if no other tab has changed that. Deleting drops just the entry that it's told to. Putting one back drops none, and straight after a deletion it leaves the list as it was.
-- Only tested: that the page names the right entry, through edits, undo, twins, links, reloads and a second tab, that a tool finds its place after other changes, that the list is saved, and that tools which an earlier version of the page kept are still there, in the same order. So are the pictures, and reaching fifty tools by keyboard and on a phone. Undo lasts until the page is closed or reloaded. If two tabs save within a few milliseconds, one change may be lost.
+- Proved: keeping a change adds an entry as the latest. It drops at most the one entry that it's told to replace, and not even that if another tab has changed it. Deleting drops just the entry that it's told to. Putting one back drops none, and straight after a deletion it leaves the list as it was.
+- Only tested: that an entry gives back the same rods and bolts, and that the list is saved. So is that the page names the right entry, through edits, undo, twins, links, reloads and a second tab, and that a tool which is put back finds its place after other changes. Tests also cover reaching fifty tools by keyboard and on a phone, and that tools from an earlier version of the page are still there, in order. If two tabs save within a few milliseconds, one change may be lost.
 
-It's also proved that a tool is always in one piece, with no two joints in the same place, that a rod is accepted just when there's room for it, and that a bolt changes only its own joint. Cuts, undo, links and the address are only tested, as is that the order of the rods makes no difference to a tool. So are all that the page draws or prints, and which handler each control calls.
+**A tool is always in one piece, with no two joints in the same place.** That's proved. So is that a tool accepts a rod just when there's room for it, and that a bolt changes only its own joint. Which rods the bench offers is only tested, as are cuts, undo, links and the address, and that the order of the rods makes no difference to a tool.
 
 ## What's simplified
 
