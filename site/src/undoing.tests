@@ -1,5 +1,6 @@
 // What Undo and Redo do to the kept tools.
-import test_tabs { BrowserTab }
+import test_tabs { BrowserTab, css }
+import ./rules/tool { Bolt }
 import ./visitor { arrive, click_each, listed, shown, with_three_tools }
 
 with test_tabs
@@ -27,4 +28,39 @@ test "choices, and the changes before them, can be undone until I make another c
   expect listed(tab) == "3 rods, 50 g" and tab.is_disabled("Undo")
   tab.click("Redo")
   expect listed(tab) == "4 rods, 65 g"
+}
+
+// Only the first joint's bolt is changed, so most tools have a twin.
+type Choice = start_over | jack | my_tool | oldest
+type Press = choose(Choice) | fit(Bolt) | undo | redo
+
+// It does nothing if the button is disabled.
+fn make(tab: BrowserTab, press: Press) {
+  match press {
+    :choose(:start_over) => tab.click("Start over")
+    :choose(:jack) => tab.click("Jack")
+    :choose(:my_tool) => if tab.is_enabled("My tool") { tab.click("My tool") }
+    :choose(:oldest) => if tab.is_enabled("Kept tools") {
+      click_each(tab, ["Kept tools", css(".kept li:last-child .choose")])
+    }
+    :fit(bolt) => tab.click(bolt.label)
+    :undo => tab.press("ctrl+z")
+    :redo => tab.press("ctrl+shift+z")
+  }
+}
+
+test "Undo and Redo never alter or remove a kept tool but the one that I changed last" (
+  presses: [Press; 10],
+) {
+  set_time_limit(120s)
+  tab = with_three_tools()
+  var others = "2 rods, 35 g | 2 rods, 35 g"
+  for press in presses + List.filled(5, Press.undo) + List.filled(3, Press.redo) {
+    before = on_bench(tab)
+    make(tab, press)
+    entries = listed(tab)
+    all_but_latest = entries.cut_text(" | ").1 else ""
+    if press is :fit(_) and on_bench(tab) != before { others = all_but_latest }
+    expect others == all_but_latest or others == entries
+  }
 }
