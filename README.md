@@ -68,10 +68,12 @@ The page says "Skipping ahead" from the press until the skip is over, and goes o
 
 **Deleting one tool, putting it back or working on it never loses another.** Delete removes just its own entry, at once and in every tab, even if another is just like it. A notice offers "Put it back", which returns it to its place in the list. Neither touches what's in the cabin or on the bench. Each deletion has its own notice, which lasts ten seconds, and F8 goes to the newest. A later change to a deleted tool, including Undo or Redo, keeps it anew and replaces no other entry.
 
-Undoing a tool's first change takes it off the list, since it's then the ready-made or linked one again. Undo goes on back through the tools that you worked on before it, so it can take those off too. Redo brings them back, but only until you choose or change a tool. Undo and Redo last until the page is closed or reloaded.
-
 - Proved: keeping a change adds an entry as the latest. It drops at most the one entry that it's told to replace, and not even that if another tab has changed it. Deleting drops just the entry that it's told to. Putting one back drops none, and straight after a deletion it leaves the list as it was.
 - Only tested: that an entry gives back the same rods and bolts, and that the list is saved. So is that the page names the right entry, through edits, undo, twins, links, reloads and a second tab, and that a tool which is put back finds its place after other changes. Tests also cover reaching fifty tools by keyboard and on a phone, and that tools from an earlier version of the page are still there, in order. If two tabs save within a few milliseconds, one change may be lost.
+
+**Undo and Redo never alter or remove any kept tool but the one that you changed last.** Once you change a tool, Undo goes back only as far as where you last chose it, pressed "Start over" for it or opened the page on it, and there it's disabled. Until you make that change, a choice can be undone, and so can the changes to the tool before it. Choosing the tool that's already on the bench isn't a step, so Undo doesn't stop there.
+
+Undoing a tool's first change takes it off the list, since it's then the ready-made or linked one again. Redo brings it back, but only until you choose or change a tool. Undo and Redo last until the page is closed or reloaded, so a cut is final then. This is only tested, on generated presses.
 
 **A tool is always in one piece, with no two joints in the same place.** That's proved. So is that a tool accepts a rod just when there's room for it, and that a bolt changes only its own joint. Which rods the bench offers is only tested, as are cuts, undo, links and the address, and that the order of the rods makes no difference to a tool.
 

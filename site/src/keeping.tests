@@ -108,8 +108,8 @@ test "of two tools that look alike, a change replaces the one that was chosen" {
 test "a tool that I've come back to is still kept once, however far I undo" {
   set_time_limit(120s)
   tab = with_own_tool()
-  click_each(tab, ["Jack", "My tool", "Left", "Undo", "Undo", "Undo", "Undo"])
-  expect listed(tab) == "1 rod, 20 g"
+  click_each(tab, ["Jack", "My tool", "Left", "Undo"])
+  expect listed(tab) == "1 rod, 215 g" and tab.is_disabled("Undo")
 }
 
 test "if the browser has no room, the page says so, and keeps my tools until it's closed" {

@@ -1,4 +1,5 @@
 // What Undo and Redo do to the kept tools.
+import random
 import test_tabs { BrowserTab, css }
 import ./rules/tool { Bolt }
 import ./visitor { arrive, click_each, listed, shown, with_three_tools }
@@ -49,13 +50,29 @@ fn make(tab: BrowserTab, press: Press) {
   }
 }
 
-test "Undo and Redo never alter or remove a kept tool but the one that I changed last" (
-  presses: [Press; 10],
-) {
-  set_time_limit(120s)
+// These come from a seed, since a test with parameters would open the page 200 times.
+fn drawn_presses(seed: u64) -> List<Press> {
+  var dice = random.new(seed), presses = List<Press>()
+  while presses.size < 60 {
+    match dice.below(5) {
+      0 | 1 => presses.push(:choose(Choice.all[dice.below(Choice.all.size)]))
+      2 | 3 => presses.push(:fit(Bolt.all[dice.below(Bolt.all.size)]))
+      else => {
+        count = 1 + dice.below(5)
+        presses.grow_by(count, :undo)
+        presses.grow_by(dice.below(count + 1), :redo)
+      }
+    }
+  }
+
+  presses
+}
+
+test "Undo and Redo never alter or remove a kept tool but the one that I changed last" {
+  set_time_limit(5m)
   tab = with_three_tools()
   var others = "2 rods, 35 g | 2 rods, 35 g"
-  for press in presses + List.filled(5, Press.undo) + List.filled(3, Press.redo) {
+  for press in drawn_presses(each(1, 2, 3)) {
     before = on_bench(tab)
     make(tab, press)
     entries = listed(tab)

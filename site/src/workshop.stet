@@ -10,8 +10,8 @@ import ./rules/tool { Bolt, Tool }
 
 // `choice` counts the tools that have been chosen, so it's the same for each stage of one tool.
 // `entry` is what this stage had on the rack. A tool that's never been changed has
-// none.
-data Origin { choice: Int = 0, entry: Entry? = none }
+// none. `is_changed` is false for the stage at which the tool was chosen.
+data Origin { choice: Int = 0, entry: Entry? = none, is_changed: Bool = false }
 
 data Version { tool: Tool, selected: Cell, origin: Origin }
 
@@ -78,7 +78,10 @@ fn choose(built: Tool, entry: Entry?) {
 
 fn rework(built: Tool, joint: Cell) {
   if built == @current.tool { return }
-  change_to(built, joint, keep_stage(recipe.spell(built)))
+
+  // Undo stops where this tool was chosen, so that it can't reach those that were finished before.
+  if not @origin.is_changed { @history.clear() }
+  change_to(built, joint, Origin { ..keep_stage(recipe.spell(built)), is_changed: true })
 }
 
 fn change_to(built: Tool, joint: Cell, new_origin: Origin) {
@@ -89,7 +92,8 @@ fn change_to(built: Tool, joint: Cell, new_origin: Origin) {
 // Going to another stage of the same tool is a change to it, but going to another tool isn't.
 fn revisit(version: Version) {
   if version.origin.choice != @origin.choice { return show(version) }
-  show(Version { ..version, origin: keep_stage(version.origin.entry?.recipe) })
+  entry = keep_stage(version.origin.entry?.recipe).entry
+  show(Version { ..version, origin: Origin { ..version.origin, entry } })
 }
 
 // Keeps a new stage of the tool in place of this one. It's none if a first change is being undone.
