@@ -81,3 +81,14 @@ test "Undo and Redo never alter or remove a kept tool but the one that I changed
     expect others == all_but_latest or others == entries
   }
 }
+
+test "after I undo some steps and redo them all, a change replaces the entry that it would have" {
+  set_time_limit(120s)
+  tab = arrive()
+  click_each(tab, ["Build your own", "Start over", "Up", "Jack", "My tool", "Undo", "Undo", "Undo"])
+  expect listed(tab) == ""
+  click_each(tab, ["Redo", "Redo", "Redo"])
+  expect listed(tab) == "1 rod, 20 g"
+  tab.click("Left")
+  expect listed(tab) == "2 rods, 35 g"
+}
