@@ -2,7 +2,7 @@
 import random
 import test_tabs { BrowserTab, css }
 import ./rules/tool { Bolt }
-import ./visitor { arrive, click_each, listed, shown, with_three_tools }
+import ./visitor { arrive, click_each, delete_kept, listed, shown, with_three_tools }
 
 with test_tabs
 
@@ -31,9 +31,20 @@ test "choices, and the changes before them, can be undone until I make another c
   expect listed(tab) == "4 rods, 65 g"
 }
 
+test "after I undo some steps and redo them all, a change replaces the entry that it would have" {
+  set_time_limit(120s)
+  tab = arrive()
+  click_each(tab, ["Build your own", "Start over", "Up", "Jack", "My tool", "Undo", "Undo", "Undo"])
+  expect listed(tab) == ""
+  click_each(tab, ["Redo", "Redo", "Redo"])
+  expect listed(tab) == "1 rod, 20 g"
+  tab.click("Left")
+  expect listed(tab) == "2 rods, 35 g"
+}
+
 // Only the first joint's bolt is changed, so most tools have a twin.
 type Choice = start_over | jack | my_tool | oldest
-type Press = choose(Choice) | fit(Bolt) | undo | redo
+type Press = choose(Choice) | fit(Bolt) | undo | redo | delete_latest
 
 // It does nothing if the button is disabled.
 fn make(tab: BrowserTab, press: Press) {
@@ -47,22 +58,24 @@ fn make(tab: BrowserTab, press: Press) {
     :fit(bolt) => tab.click(bolt.label)
     :undo => tab.press("ctrl+z")
     :redo => tab.press("ctrl+shift+z")
+    :delete_latest => if tab.is_enabled("Kept tools") { delete_kept(tab, 1) }
   }
 }
 
-// These come from a seed, since a test with parameters would open the page 200 times.
+// Each round changes a tool, chooses others, and goes back and forth over those steps. They
+// come from a seed, since a test with parameters would open the page 200 times.
 fn drawn_presses(seed: u64) -> List<Press> {
   var dice = random.new(seed), presses = List<Press>()
   while presses.size < 60 {
-    match dice.below(5) {
-      0 | 1 => presses.push(:choose(Choice.all[dice.below(Choice.all.size)]))
-      2 | 3 => presses.push(:fit(Bolt.all[dice.below(Bolt.all.size)]))
-      else => {
-        count = 1 + dice.below(5)
-        presses.grow_by(count, :undo)
-        presses.grow_by(dice.below(count + 1), :redo)
-      }
+    for _ in 0..=dice.below(2) { presses.push(:fit(Bolt.all[dice.below(Bolt.all.size)])) }
+    for _ in 0..=dice.below(3) {
+      presses.push(:choose(Choice.all[dice.below(Choice.all.size)]))
     }
+
+    if dice.below(4) == 0 { presses.push(:delete_latest) }
+    count = 2 + dice.below(6)
+    presses.grow_by(count, :undo)
+    presses.grow_by(if dice.below(3) == 0 { dice.below(count + 1) } else { count }, :redo)
   }
 
   presses
@@ -78,17 +91,76 @@ test "Undo and Redo never alter or remove a kept tool but the one that I changed
     entries = listed(tab)
     all_but_latest = entries.cut_text(" | ").1 else ""
     if press is :fit(_) and on_bench(tab) != before { others = all_but_latest }
+    if press == :delete_latest { others = entries }
     expect others == all_but_latest or others == entries
   }
 }
 
-test "after I undo some steps and redo them all, a change replaces the entry that it would have" {
-  set_time_limit(120s)
-  tab = arrive()
-  click_each(tab, ["Build your own", "Start over", "Up", "Jack", "My tool", "Undo", "Undo", "Undo"])
-  expect listed(tab) == ""
-  click_each(tab, ["Redo", "Redo", "Redo"])
-  expect listed(tab) == "1 rod, 20 g"
-  tab.click("Left")
-  expect listed(tab) == "2 rods, 35 g"
+// In this model, a tool has one name however often it's chosen, deleted or kept anew.
+data Stage { name: Int, is_jack: Bool, bolt: Bolt, is_change: Bool = false, is_kept: Bool = false }
+
+fn Stage.summary(self) -> Text {
+  if @is_jack { "6 rods, {660 + @bolt.grams} g" } else { "0 rods, {@bolt.grams} g" }
+}
+
+// `past` ends with what's on the bench, and `kept` begins with the latest.
+data Desk { past: List<Stage>, future: List<Stage> = [], kept: List<Stage> = [], names: Int = 0 }
+
+fn Desk.bench(self) -> Stage { @past[@past.size - 1] }
+
+fn Desk.make(edit self, press: Press) {
+  now = copy @bench()
+  @names += 1
+  match press {
+    :choose(:start_over) => @choose(Stage { name: @names, is_jack: false, bolt: :bare })
+    :choose(:jack) => @choose(Stage { name: @names, is_jack: true, bolt: :bare })
+    :choose(:my_tool) => @choose(@kept.first() else return)
+    :choose(:oldest) => @choose(@kept.last() else return)
+    :fit(bolt) => if bolt != now.bolt {
+      if not now.is_change { @past = [now] }
+      @past.push(Stage { ..now, bolt, is_change: true, is_kept: true })
+      @future = []
+      @keep_bench()
+    }
+    :undo => if @past.size > 1 {
+      @future.push(@past.remove(@past.size - 1))
+      if now.is_change { @keep_bench() }
+    }
+    :redo => {
+      @past.push(@future.pop() else return)
+      if @bench().is_change { @keep_bench() }
+    }
+    :delete_latest => if not @kept.is_empty() { @kept.remove(0) }
+  }
+}
+
+fn Desk.choose(edit self, take chosen: Stage) {
+  now = copy @bench()
+  if chosen.summary() == now.summary() and (chosen.name == now.name or not chosen.is_kept) {
+    return
+  }
+
+  @past.push(Stage { ..chosen, is_change: false })
+  @future = []
+}
+
+fn Desk.keep_bench(edit self) {
+  now = copy @bench()
+  @kept.retain(other => other.name != now.name)
+  if now.is_kept { @kept.insert(0, now) }
+}
+
+test "the bench, the list, Undo and Redo agree with a model that keeps each tool once" {
+  set_time_limit(5m)
+  tab = arrive("/?tool=1")
+  tab.click("Build your own")
+  var desk = Desk { past: [Stage { name: 0, is_jack: false, bolt: :small }] }
+  for press in drawn_presses(each(1, 2, 3)) {
+    make(tab, press)
+    desk.make(press)
+    expect listed(tab) == desk.kept.map(stage => stage.summary()).join(" | ")
+    expect desk.bench().summary().ends_with(", {shown(tab, ".mass").replace(" in all", "")}")
+    expect tab.is_enabled("Undo") == (desk.past.size > 1)
+    expect tab.is_disabled("Redo") == desk.future.is_empty()
+  }
 }
