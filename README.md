@@ -73,7 +73,10 @@ The page says "Skipping ahead" from the press until the skip is over, and goes o
 
 **Undo and Redo never alter or remove any kept tool but the one that you changed last.** Once you change a tool, Undo goes back only as far as where you last chose it, pressed "Start over" for it or opened the page on it, and there it's disabled. Until you make that change, a choice can be undone, and so can the changes to the tool before it. Choosing the tool that's already on the bench isn't a step, so Undo doesn't stop there.
 
-Undoing a tool's first change takes it off the list, since it's then the ready-made or linked one again. Redo brings it back, but only until you choose or change a tool. Undo and Redo last until the page is closed or reloaded, so a cut is final then. This is only tested, on generated presses.
+Undoing a tool's first change takes it off the list, since it's then the ready-made or linked one again. Redo brings it back, but only until you choose or change a tool. Undo and Redo last until the page is closed or reloaded, so a cut is final then. After you undo some steps and redo them all, a change replaces the same entry that it would have replaced before.
+
+- Checked by the compiler: the code that replaces an entry, or takes one off for an Undo, is reached through just one function.
+- Only tested: that this function names the tool that was changed last, and where Undo stops. Drawn sessions of choices, changes, deletions, Undo and Redo are compared with a model that keeps each tool once.
 
 **A tool is always in one piece, with no two joints in the same place.** That's proved. So is that a tool accepts a rod just when there's room for it, and that a bolt changes only its own joint. Which rods the bench offers is only tested, as are cuts, undo, links and the address, and that the order of the rods makes no difference to a tool.
 

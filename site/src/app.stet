@@ -1,5 +1,6 @@
 import widgets/toasts
 import ./hand
+import ./kept
 import ./keys
 import ./orbit
 import ./rules/flight { Flight }
@@ -12,6 +13,7 @@ import ./views/panel { Panel }
 import ./views/readouts { Caption, Counter }
 import ./views/spin_map { SpinMap }
 import ./views/stage { Stage }
+import ./workshop
 
 // A flight keeps its momentum and its flips, so it takes a new one to change them. These are all
 // the ways to touch the tool. No other control, task or picture may start a flight.
@@ -31,6 +33,10 @@ claim never uses Flight.new except [
 
 // A skip never starts by itself.
 claim never uses orbit.start_skip except [keys.obey, Playback]
+
+// Apart from Delete, only this replaces or removes a kept tool, and it names the one changed last.
+claim never uses kept.keep except [workshop.keep_stage]
+claim never uses kept.forget except [workshop.keep_stage]
 
 view Page() {
   <main class="dark" on.keydown={keys.press(event)}>

@@ -1,6 +1,6 @@
 // What Undo and Redo do to the kept tools.
 import random
-import test_tabs { BrowserTab, css }
+import test_tabs { BrowserTab, css, wait }
 import ./rules/tool { Bolt }
 import ./visitor { arrive, click_each, delete_kept, listed, shown, with_three_tools }
 
@@ -40,6 +40,19 @@ test "after I undo some steps and redo them all, a change replaces the entry tha
   expect listed(tab) == "1 rod, 20 g"
   tab.click("Left")
   expect listed(tab) == "2 rods, 35 g"
+}
+
+test "Undo and Redo leave what another tab has made of my tool, and a change then replaces that" {
+  set_time_limit(120s)
+  (first, second) = (arrive(), arrive())
+  click_each(first, ["Build your own", "Start over", "Up", "Jack"])
+  wait(200ms)
+  click_each(second, ["Build your own", "My tool", "50 g"])
+  wait(200ms)
+  click_each(first, ["My tool", "Undo", "Undo", "Undo"])
+  expect listed(first) == "1 rod, 65 g"
+  click_each(first, ["Redo", "Redo", "Redo", "Left"])
+  expect listed(first) == "2 rods, 80 g | 1 rod, 20 g"
 }
 
 // Only the first joint's bolt is changed, so most tools have a twin.

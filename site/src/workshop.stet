@@ -8,16 +8,22 @@ import ./rules/rack { Entry }
 import ./rules/recipe
 import ./rules/tool { Bolt, Tool }
 
-// `choice` counts the tools that have been chosen, so it's the same for each stage of one tool.
-// `entry` is what this stage had on the rack. A tool that's never been changed has
-// none. `is_changed` is false for the stage at which the tool was chosen.
-data Origin { choice: Int = 0, entry: Entry? = none, is_changed: Bool = false }
+// How a version came to the bench. All but `changed` are ways of choosing a tool.
+type Origin =
+  | fresh         // It's ready-made, linked or bare, so it isn't kept.
+  | other(Entry)  // It's a kept tool, but not the one that was changed last.
+  | resumed       // It's the one that was changed last, chosen from the list.
+  | changed
 
 data Version { tool: Tool, selected: Cell, origin: Origin }
 
 pub var selected = Cell {}
 pub var history = undo.History<Version>.new()
-var origin = Origin {}
+var origin = Origin.fresh
+
+// What the tool that was changed last has on the rack. The history holds no copy of this, since
+// Undo and Redo may keep the tool anew.
+var last_changed: Entry? = none
 
 tested claim orbit.shown.tool.has(@selected)
 
@@ -52,58 +58,72 @@ pub fn remove_selected() {
   rework(@current.tool.without(@selected), holder)
 }
 
-pub fn load(built: Tool) { choose(built, none) }
+pub fn load(built: Tool) { choose(built, :fresh) }
 
-pub fn load_mine(mine: Kept) { choose(mine.tool, mine.entry) }
+pub fn load_mine(mine: Kept) {
+  choose(mine.tool, if mine.entry.matches(@last_changed) { :resumed } else { :other(mine.entry) })
+}
 
 pub fn step_back() {
   var version = copy @current
-  if @history.undo(edit version) { revisit(version) }
+  if not @history.undo(edit version) { return }
+  if @origin == :changed { keep_stage(version) }
+  show(version)
 }
 
 pub fn step_forward() {
   var version = copy @current
-  if @history.redo(edit version) { revisit(version) }
+  if not @history.redo(edit version) { return }
+  if version.origin == :changed { keep_stage(version) }
+  show(version)
 }
 
-fn choose(built: Tool, entry: Entry?) {
+fn choose(built: Tool, origin: Origin) {
   // A kept tool may look just like the one that's shown, and still be another.
-  is_another = entry is some(chosen) and not chosen.matches(@origin.entry)
+  is_another = entry_of(origin) is some(chosen) and not chosen.matches(entry_of(@origin))
   if built == @current.tool and not is_another {
     return show(Version { ..@current, selected: Cell {} })
   }
 
-  change_to(built, Cell {}, Origin { choice: @origin.choice + 1, entry })
+  change_to(Version { tool: built, selected: Cell {}, origin })
 }
 
 fn rework(built: Tool, joint: Cell) {
   if built == @current.tool { return }
 
   // Undo stops where this tool was chosen, so that it can't reach those that were finished before.
-  if not @origin.is_changed { @history.clear() }
-  change_to(built, joint, Origin { ..keep_stage(recipe.spell(built)), is_changed: true })
-}
-
-fn change_to(built: Tool, joint: Cell, new_origin: Origin) {
-  @history.record(@current)
-  show(Version { tool: built, selected: joint, origin: new_origin })
-}
-
-// Going to another stage of the same tool is a change to it, but going to another tool isn't.
-fn revisit(version: Version) {
-  if version.origin.choice != @origin.choice { return show(version) }
-  entry = keep_stage(version.origin.entry?.recipe).entry
-  show(Version { ..version, origin: Origin { ..version.origin, entry } })
-}
-
-// Keeps a new stage of the tool in place of this one. It's none if a first change is being undone.
-fn keep_stage(spelling: Text?) -> Origin {
-  if spelling is some(stage) {
-    return Origin { ..@origin, entry: kept.keep(stage, @origin.entry) }
+  if @origin != :changed {
+    @history.clear()
+    @last_changed = entry_of(@origin)
+    if @origin != :fresh { @origin = :resumed }
   }
 
-  kept.forget(@origin.entry)
-  Origin { ..@origin, entry: none }
+  version = Version { tool: built, selected: joint, origin: :changed }
+  keep_stage(version)
+  change_to(version)
+}
+
+fn change_to(version: Version) {
+  @history.record(@current)
+  show(version)
+}
+
+fn entry_of(origin: Origin) -> Entry? {
+  match origin {
+    :fresh => none
+    :other(entry) => entry
+    :resumed | :changed => @last_changed
+  }
+}
+
+// Keeps another stage of the tool that was changed last. It's fresh if a first change is undone.
+fn keep_stage(stage: Version) {
+  if stage.origin == :fresh {
+    kept.forget(@last_changed)
+    @last_changed = none
+  } else {
+    @last_changed = kept.keep(recipe.spell(stage.tool), @last_changed)
+  }
 }
 
 fn show(version: Version) {
