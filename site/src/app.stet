@@ -4,6 +4,7 @@ import ./kept
 import ./keys
 import ./orbit
 import ./rules/flight { Flight }
+import ./sharing { BrowserCopier, Copier }
 import ./timekeeper  // Its tasks start with the page.
 import ./views/axis_list { AxisList }
 import ./views/builder { Builder }
@@ -14,6 +15,8 @@ import ./views/readouts { Caption, Counter }
 import ./views/spin_map { SpinMap }
 import ./views/stage { Stage }
 import ./workshop
+
+with Copier = BrowserCopier {}
 
 // A flight keeps its momentum and its flips, so it takes a new one to change them. These are all
 // the ways to touch the tool. No other control, task or picture may start a flight.

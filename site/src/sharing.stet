@@ -9,6 +9,19 @@ import ./rules/presets { Preset }
 import ./rules/recipe
 import ./rules/tool { Tool }
 
+// This stands before the clipboard so that a test can refuse it, as a browser may.
+pub port Copier {
+  write(link: Str) within forever -> copied | refused
+}
+
+pub data BrowserCopier {}
+
+pub BrowserCopier is Copier {
+  fn write(self, link: Str) -> Copier.write {
+    if await Clipboard.write(link) { :copied } else { :refused }
+  }
+}
+
 pub action copy_link() {
   skip if running
 
@@ -28,7 +41,7 @@ pub action copy_throw_link() {
 fn copy_with(subject: Str, ending: Str) {
   here = window.location
   link = "{here.origin}{here.pathname}?tool={recipe.spell(orbit.shown.tool)}{ending}"
-  if await Clipboard.write(link) {
+  if await Copier.write(link) == :copied {
     toasts.show("Copied a link to this {subject}.", kind: :success)
   } else {
     toasts.show("This browser wouldn't copy the link. It is {link}", kind: :error, duration: 0s)
