@@ -78,6 +78,8 @@ Undoing a tool's first change takes it off the list, since it's then the ready-m
 - Checked by the compiler: the code that replaces an entry, or takes one off for an Undo, is reached through just one function.
 - Only tested: that this function names the tool that was changed last, and where Undo stops. Drawn sessions of choices, changes, deletions, Undo and Redo are compared with a model that keeps each tool once.
 
+**Every notice fits in the window,** from 320 by 568 up. If the browser won't copy a link, a notice shows all of it, to be copied by hand, and stays until its × is pressed. The newest notice is at the top, and if there are more than fit, they scroll. This is only tested, with the longest link that there can be.
+
 **A tool is always in one piece, with no two joints in the same place.** That's proved. So is that a tool accepts a rod just when there's room for it, and that a bolt changes only its own joint. Which rods the bench offers is only tested, as are cuts, undo, links and the address, and that the order of the rods makes no difference to a tool.
 
 ## What's simplified

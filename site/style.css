@@ -73,9 +73,16 @@ h2 small { font-size: 0.78rem; font-weight: 400; letter-spacing: 0; color: var(-
 .choices button { flex: 1; padding-inline: 0 }
 .panel [aria-pressed="true"] { background: var(--chalk); color: var(--night) }
 
-/* The list of kept tools. It leaves room below for the notices, so that they hide none of it. */
-.kept { display: flex; flex-direction: column; gap: 0.25rem; width: 24rem; max-height: calc(100dvh - 9rem); margin: 0.75rem auto auto; padding: 0.5rem }
-main:has(.kept) .toasts { max-height: 7rem !important; overflow-y: auto !important }
+/* A link has no spaces to wrap at, and notices that pile up have to be scrolled through. The
+   padding lets one slide in without a scroll bar flashing. */
+.toasts { overflow-wrap: anywhere; overflow-y: auto; padding-bottom: 0.5rem; margin-bottom: -0.5rem }
+
+/* The list of kept tools. It leaves room below for the notices, so that they hide none of it.
+   A link that couldn't be copied takes more. */
+main { --notice-room: 7rem }
+main:has(.toast[data-kind="error"]) { --notice-room: min(14rem, 40dvh) }
+.kept { display: flex; flex-direction: column; gap: 0.25rem; width: 24rem; max-height: calc(100dvh - 2rem - var(--notice-room)); margin: 0.75rem auto auto; padding: 0.5rem }
+main:has(.kept) .toasts { max-height: var(--notice-room) !important }
 .panel .kept * { scroll-margin-top: 0 }
 .kept header { display: flex; justify-content: space-between; align-items: center; margin: 0 }
 .kept :is(h2, p) { padding: 0.25rem }

@@ -62,6 +62,6 @@ view Page() {
       <SpinMap/>
       <FlipChart/>
     }
-    <toasts.ToastList/>
+    <toasts.ToastList id="toast-list"/>
   </main>
 }

@@ -69,6 +69,9 @@ test "the longest links fit, however many there are" {
   for subject in ["tool", "throw", "tool", "throw", "tool", "throw"] {
     tab.press_in("Copy a link to this {subject}", "enter")
     wait(600ms)
+    expect is_in_view(tab, ".toast:first-child", width, height)
+    expect shown(tab, ".toast:first-child span").ends_with("&antenna=on") == (subject == "throw")
+    tab.scroll_by(css(".toasts"), 0.0, 9999.0)
   }
 
   expect_notices_to_fit(tab, 6, width, height)
