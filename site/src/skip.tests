@@ -1,4 +1,5 @@
 import test_tabs { BrowserTab, becomes_true, css, open_blank_tab, wait }
+import ./rules/samples { near_tie_of_28, near_tie_of_36 }
 import ./visitor { arrive, click_each, fields, flip_count, is_in_view, on_ball, shown }
 
 with test_tabs
@@ -34,6 +35,21 @@ test "the satellite skips to its twirl, and a minute later it's just the same" {
     wait(time)
     expect shown(tab, ".caption strong, .momentum, .energy") == "Settled | 11.19 g·m²/s | 25.6 mJ"
     expect not has_button(tab)
+  }
+}
+
+test "a very near tie stays settled after its skip" {
+  set_time_limit(5m)
+  (spelling, rpm, gauges) = each(
+    (near_tie_of_36, 70, "146.0 g·m²/s | 74.7 mJ"),
+    (near_tie_of_28, 10, "8.767 g·m²/s | 1.42 mJ"),
+  )
+  tab = arrive("/?tool={spelling}&tilt=90&bearing=0&rpm={rpm}&antenna=on")
+  expect shown(tab, ".role") == "Stable | Unstable | Stable"
+  skip_within(tab, 2s)
+  for _ in 0..120 {
+    expect shown(tab, ".caption strong, .skip, .momentum, .energy") == "Settled | {gauges}"
+    wait(500ms)
   }
 }
 

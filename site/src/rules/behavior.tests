@@ -1,8 +1,9 @@
 import ./geometry { Vector, no_turn, vector }
+import ./map_spot { MapSpot }
 import ./model { Model }
 import ./presets { Preset }
 import ./ranking { Rank }
-import ./samples { Addition, NearTie, lump }
+import ./samples { Addition, NearTie, lump, near_tie_of_28, near_tie_of_36, spelled }
 import ./throws
 import ./tool { Tool }
 
@@ -110,4 +111,27 @@ test "once it's safely settled, any near tie stays settled" (tie: NearTie, slown
 
 test "so does one whose word flickers for over a second after it's first settled" {
   expect_to_stay_settled(NearTie { is_near_least: false, slenderness: 0, nearness: 220 }, 228)
+}
+
+// The last is the slowest throw to settle that's known, and 8,022 seconds is thirty of its turns.
+test "by plain waiting, a very near tie settles in time and stays settled" {
+  set_time_limit(5m)
+  (spelling, rpm, longest_wait, watch) = each(
+    (near_tie_of_36, 70, 240.0, 600.0),
+    (near_tie_of_28, 10, 600.0, 60.0),
+    ("dd1d2d3d3ufbuuuuuu1u2u3u3dlrdddd", 85, 8022.0, 60.0),
+  )
+  axes = Model.of(spelled(spelling)).axes
+  var motion = throws.from_spot(axes, MapSpot { tilt: 90, bearing: 0 }, rpm)
+  motion.set_antenna(true)
+  while Behavior.of(motion) != :settled {
+    motion.step()
+    expect motion.seconds < longest_wait
+  }
+
+  end = motion.seconds + watch
+  while motion.seconds < end {
+    motion.step()
+    expect Behavior.of(motion) == :settled
+  }
 }
