@@ -3,6 +3,7 @@
 // The angular momentum is kept in the cabin's frame, where nothing changes it. The spin is never
 // stored, but is worked out from the momentum, so rounding can't leak any momentum away.
 import ./axes { Axes }
+import ./behavior { Behavior }
 import ./flips { Flips }
 import ./geometry { Turn, Vector, turn_by }
 import ./ranking { Rank }
@@ -51,6 +52,9 @@ pub fn Flight.set_antenna(edit self, is_on: Bool) {
 // Lets a moment pass, with nothing touching the tool.
 pub fn Flight.step(edit self) {
   claim @has_shown_counter(old @flips.seen)
+
+  // "Settled" is never taken back.
+  claim if Behavior.of(old self) == :settled { Behavior.of(self) == :settled }
 
   @tumble()
   if @has_antenna { @drain() }

@@ -6,7 +6,7 @@ import ./inertia { Inertia }
 import ./map_spot { MapSpot }
 import ./presets { Preset }
 import ./ranking { Resistances }
-import ./samples { Addition, lump, momentum_of_parts, spelled }
+import ./samples { Addition, NearTie, lump, momentum_of_parts, spelled }
 import ./throws { Miss, Throw }
 import ./tool { Tool }
 
@@ -177,10 +177,11 @@ fn expect_to_settle(start: Flight) {
   // Two digits are within 5% of any number.
   expect (flight.own_spin().length() * 60.0 / tau).is_near(rpm, 0.055 * rpm)
 
-  // It's as flat and steady as the page says, and stays so.
-  flips = flight.flips.count
-  for _ in 0..480 {
-    flight.step()
+  // It's as flat and steady as the page says, and stays so. That's checked at each step for a
+  // second, and then ten times a second for two more turns.
+  (flips, since) = (flight.flips.count, flight.seconds)
+  while flight.seconds < since + 1.0 + 2.0 * tau * most / momentum {
+    for _ in 0..(if flight.seconds < since + 1.0 { 1 } else { 48 }) { flight.step() }
     expect Behavior.of(flight) == :settled
     expect degrees_between(flight.flat_momentum(), flight.own_momentum()) < 1.0
     expect degrees_between(flight.own_spin(), flight.own_momentum()) < 3.0
@@ -231,7 +232,7 @@ test "so does a tool whose B and C nearly tie, even if its spin passes close by 
 }
 
 // Generated tools seldom nearly tie, so this draws the resistances. B is short of C by anything
-// from a tenth to a millionth.
+// from a tenth to a float's last digit.
 test "so does any spin, however nearly B and C tie" (least: u8, gap: u8, y: i8, z: i8) {
   set_time_limit(120s)
   axes = Axes {
@@ -240,12 +241,26 @@ test "so does any spin, however nearly B and C tie" (least: u8, gap: u8, y: i8, 
     most: vector(0.0, 0.0, 1.0),
     resistances: Resistances {
       least: 0.3 + F64(least) / 500.0,
-      middle: 1.0 - 10.0.pow(F64(gap) / 51.0 - 6.0),
+      middle: 1.0 - 10.0.pow(F64(gap) / 17.0 - 16.0),
       most: 1.0,
     },
   }
 
   expect_to_settle(throws.flicked(axes, no_turn, vector(100.0, F64(y), F64(z))))
+}
+
+// The antenna could carry any of these beyond 1°, since a spin about A turns C toward B.
+test "so does a spin that's nearly flat already, whatever is left of it about A" (
+  tie: NearTie,
+  lean: i8,
+  smallness: u8,
+) {
+  set_time_limit(120s)
+  axes = tie.axes(digits: 16.0)
+  about_b = (F64(lean) / 120.0).to_radians()
+  about_a = 0.1 * axes.resistances.least * 10.0.pow(-F64(smallness) / 40.0)
+  heading = axes.most + axes.middle.scale(about_b) + axes.least.scale(about_a)
+  expect_to_settle(Flight(axes, turn_by(vector(0.3, 1.0, -0.5)), heading.scale(10.0)))
 }
 
 test "so does a perfect spin about any axis" {

@@ -48,11 +48,12 @@ pub fn momentum_of_parts(built: Tool, spin: Vector) -> Vector {
 }
 
 // Axes with made-up resistances, since generated tools seldom nearly tie. B is off A or off C by
-// anything from a tenth to a billionth, and A is as little as a ten-thousandth of C.
+// anything from a tenth to a billionth, and A is as little as a ten-thousandth of C. With 16
+// `digits`, the tie may be as near as a float can hold.
 pub data NearTie { is_near_least: Bool, slenderness: u8, nearness: u8 }
 
-pub fn NearTie.axes(self) -> Axes {
-  gap = 10.0.pow(-1.0 - F64(@nearness) / 32.0)
+pub fn NearTie.axes(self, digits: F64 = 9.0) -> Axes {
+  gap = 10.0.pow(-1.0 - (digits - 1.0) * F64(@nearness) / 256.0)
   resistances = if @is_near_least {
     least = 0.5 + F64(@slenderness) / 700.0
     Resistances { least, middle: least * (1.0 + gap), most: 1.0 }
