@@ -54,17 +54,20 @@ Three gaps apply to every rule below. What the page draws and prints is only tes
 - Proved: any tilt, bearing and speed that the controls can give are read back as they were, and no others are read.
 - Only tested: putting them in the link, finding them in the address, and making the throw.
 
-**With the antenna on, any tool settles.** It takes at most thirty turns of its final twirl, and so no longer than the page says. "Settled" means that from then on the momentum stays within 1° of flat, and the spin within 3° of the momentum. This is only tested, on generated tools, the slenderest ones, near ties and perfect spins.
+**With the antenna on, any tool settles.** It takes at most thirty turns of its final twirl, and so no longer than the page says. "Settled" means that from then on the momentum stays within 1° of flat, and the spin within 3° of the momentum. While the antenna stays on, the word is never taken back, however nearly the tool ties.
+
+- Proved: a flight that's settled is still settled after any step of time, and after anything else that leaves its antenna on.
+- Only tested: that it does settle in time, and that it's then as flat and steady as the word means. That's tried on generated tools, the slenderest ones, perfect spins, and ties as near as a float can hold.
 
 A slender tool doesn't settle any sooner, since the antenna may borrow only 3% of the momentum. So while the page says "Losing energy", it gives the final twirl's speed to two significant digits, and the time that thirty turns of it take at 1×. That's rounded up, to seconds if it's under two minutes, to minutes if it's under two hours, and otherwise to hours. It isn't a countdown, and holds still for the whole flight, at any pace. It's proved that those words depend only on the momentum and the axes, which a flight never changes. The figures are only tested.
 
-**A skip only saves the wait.** "Skip to the twirl" is there, and S works, just while the page says "Losing energy". A skip takes the very steps that waiting would, so it ends in the same twirl, with the same energy, and counts the flips on the way. The balls and the chart then show the last half minute of that flight, and the chart labels every other tick if its times would run together. It goes a little past the first moment of "Settled", until the tool is 5% inside that word's limits, so that rounding can't take the word back.
+**A skip only saves the wait.** "Skip to the twirl" is there, and S works, just while the page says "Losing energy". A skip takes the very steps that waiting would, so it ends in the same twirl, with the same energy, and counts the flips on the way. The balls and the chart then show the last half minute of that flight, and the chart labels every other tick if its times would run together. It ends within a second of flight of the first moment of "Settled".
 
 The page says "Skipping ahead" from the press until the skip is over, and goes on answering meanwhile. Pausing, switching the antenna off or touching the tool stops a skip where it has got to, and it doesn't start again by itself. Changing the pace doesn't stop it. The longer the wait, the longer the skip. Timed by hand on a desktop, the Crank's three minutes took a quarter of a second, and the slenderest tool's 32 hours at 10 rpm took a minute and a half, at 60 frames a second throughout.
 
 - Proved: each second of a skip leaves the flight just as that many ordinary steps would, and leaves the momentum, the antenna, the pace, the speed and the flight's spot alone. A skip that ends by itself ends on a flight that the page calls "Settled". Asking for a skip starts one just when the tool is losing energy and isn't paused, and the asking itself never changes the flight. Pausing, switching the antenna off, a throw, a catch, a new tool or a change of tab stops it.
 - Checked by the compiler: the code that asks for a skip is reached only through a shortcut or the cabin's buttons.
-- Only tested: that a skip never starts or restarts by itself, that it does end, and that it ends in the twirl that was forecast and stays there, even in a slow near tie. It's also only tested that the path on the balls has no gaps, that the picked spot and the address stay as they are, and that the page answers during a skip. The tests' clock is simulated, so the two seconds that a ready-made tool may take at 70 rpm were also timed by hand.
+- Only tested: that a skip never starts or restarts by itself, that it does end, and that it ends in the twirl that was forecast. It's also only tested that the path on the balls has no gaps, that the picked spot and the address stay as they are, and that the page answers during a skip. The tests' clock is simulated, so the two seconds that a ready-made tool may take at 70 rpm were also timed by hand.
 
 **Deleting one tool, putting it back or working on it never loses another.** Delete removes just its own entry, at once and in every tab, even if another is just like it. A notice offers "Put it back", which returns it to its place in the list. Neither touches what's in the cabin or on the bench. Each deletion has its own notice, which lasts ten seconds, and F8 goes to the newest. A later change to a deleted tool, including Undo or Redo, keeps it anew and replaces no other entry.
 

@@ -228,7 +228,7 @@ pub fn skip_a_second() {
     prove identical(waited(old @motion, count + 1), stepped(waited(old @motion, count)))
   }
 
-  if behavior.is_safely_settled(@motion) { @is_skipping = false }
+  if Behavior.of(@motion) == :settled { @is_skipping = false }
 }
 
 // Only claims call this. It can't be a spec function, since a step isn't proved to return.

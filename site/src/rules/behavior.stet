@@ -9,8 +9,9 @@ const slight_wobble = 3.0
 // A spin counts as flat once it leans by fewer degrees than this.
 const slight_lean = 1.0
 
-// A spin that's within this share of both of those limits is too far inside for rounding to matter.
-const safe_share = 0.95
+// If B is short of C by less than this share, the lean swings so slowly that the antenna drains it
+// long before it's at its widest. So a nearer tie needs no longer to settle.
+const nearest_gap = 1e-6
 
 // If the best alignment is this close to lining up, the size of a step decides whether it does.
 pub const too_close_to_call = 0.002
@@ -28,7 +29,7 @@ pub type Behavior =
 pub fn Behavior.of(motion: Flight) -> Behavior {
   if motion.momentum == geometry.zero { return :resting }
   if motion.has_antenna {
-    return if is_flat(motion) { :settled } else { :draining }
+    return if motion.was_settled or is_flat(motion) { :settled } else { :draining }
   }
 
   to_spare = best_alignment(motion) - lined_up
@@ -43,22 +44,22 @@ pub fn Behavior.of(motion: Flight) -> Behavior {
   if to_spare > -too_close_to_call { :rolling } else { :wobbling }
 }
 
-// In a slow near tie, rounding can take "Settled" back just after it's first said, but not by now.
-pub fn is_safely_settled(motion: Flight) -> Bool {
-  Behavior.of(motion) == :settled and is_flat(motion, share: safe_share)
+fn is_flat(motion: Flight) -> Bool {
+  widest_lean(motion) < slight_lean and widest_wobble(motion) < slight_wobble
 }
 
-fn is_flat(motion: Flight, share: F64 = 1.0) -> Bool {
-  widest_lean(motion) < share * slight_lean and widest_wobble(motion) < share * slight_wobble
-}
-
-// How far from flat the momentum leans, in degrees. That swells and shrinks too, and is widest
-// toward the axis with the next most resistance.
+// How far from flat the momentum can come to lean, in degrees. That's widest toward B, since the
+// part about A swings into a larger part about B. It's worked out from those parts, and not from
+// the energy, in which rounding would hide a near tie's lean.
 fn widest_lean(motion: Flight) -> F64 {
-  (easy, middle, hard, own) = eases(motion)
-  if easy == hard { return 0.0 }
-  next = if middle > hard { middle } else { easy }
-  ((own - hard) / (next - hard)).clamp(0.0, 1.0).sqrt().asin().to_degrees()
+  (axes, about) = (motion.axes, motion.axes.resistances)
+  if about.least == about.most { return 0.0 }
+  heading = motion.own_momentum().normalize_or_zero()
+  (a, b) = (heading.dot(axes.least), heading.dot(axes.middle))
+  if about.middle == about.most { return min(a.abs(), 1.0).asin().to_degrees() }
+  gap = max(1.0 - about.middle / about.most, nearest_gap)
+  swing = 1.0 + (about.middle / about.least - 1.0) / gap
+  min(a * a * swing + b * b, 1.0).sqrt().asin().to_degrees()
 }
 
 // The angle between the spin and the momentum, in degrees.

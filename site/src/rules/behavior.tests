@@ -89,28 +89,28 @@ test "no axis of any tool reverses while it's said only to wobble" (
   }
 }
 
-// It starts just short of that, with a final twirl of anything from 10 radians a second down to
+// It starts just short of settled, with a final twirl of anything from 10 radians a second down to
 // the slowest throw's 0.0004.
-fn expect_to_stay_settled(tie: NearTie, slowness: u8) {
-  axes = tie.axes()
+fn expect_to_stay_settled(tie: NearTie, slowness: u8, digits: F64) {
+  axes = tie.axes(digits: digits)
   speed = 10.0.pow(1.0 - F64(slowness) / 58.0)
-  lean = (safe_share * (1.0 + 0.05 * speed)).to_radians()
+  lean = (1.0 + 0.05 * speed).to_radians()
   var motion = Flight(axes, no_turn, (axes.most + axes.middle.scale(lean.tan())).scale(speed))
   motion.set_antenna(true)
-  while not is_safely_settled(motion) { motion.step() }
+  while Behavior.of(motion) != :settled { motion.step() }
   for _ in 0..2400 {
     expect Behavior.of(motion) == :settled
     motion.step()
   }
 }
 
-test "once it's safely settled, any near tie stays settled" (tie: NearTie, slowness: u8) {
+test "once it's settled, any near tie stays settled" (tie: NearTie, slowness: u8) {
   set_time_limit(120s)
-  expect_to_stay_settled(tie, slowness)
+  expect_to_stay_settled(tie, slowness, 16.0)
 }
 
-test "so does one whose word flickers for over a second after it's first settled" {
-  expect_to_stay_settled(NearTie { is_near_least: false, slenderness: 0, nearness: 220 }, 228)
+test "so does a slow one that ties to a hundred-millionth" {
+  expect_to_stay_settled(NearTie { is_near_least: false, slenderness: 0, nearness: 220 }, 228, 9.0)
 }
 
 // The last is the slowest throw to settle that's known, and 8,022 seconds is thirty of its turns.
@@ -134,4 +134,18 @@ test "by plain waiting, a very near tie settles in time and stays settled" {
     motion.step()
     expect Behavior.of(motion) == :settled
   }
+}
+
+// With the antenna off, the little that's left about A swings this one's lean out to B.
+test "a near tie that drifts off flat without its antenna has to settle again" {
+  set_time_limit(120s)
+  axes = NearTie { is_near_least: false, slenderness: 30, nearness: 255 }.axes()
+  var motion = Flight(axes, no_turn, (axes.most + axes.least.scale(5e-6)).scale(10.0))
+  motion.set_antenna(true)
+  motion.step()
+  expect Behavior.of(motion) == :settled
+  motion.set_antenna(false)
+  while degrees_between(motion.own_momentum(), axes.most) < 1.0 { motion.step() }
+  motion.set_antenna(true)
+  expect Behavior.of(motion) == :draining
 }

@@ -14,7 +14,8 @@ pub const step_seconds = 1.0 / F64(steps_a_second)
 // The largest share of the momentum that a flailing antenna holds, which sets how fast it drains.
 const antenna_share = 0.03
 
-// `attitude` turns the tool's frame into the cabin's. `momentum` is in g·cm²/s.
+// `attitude` turns the tool's frame into the cabin's. `momentum` is in g·cm²/s. `was_settled` is
+// whether it had settled before its last step, so that rounding can't take that back.
 pub type Flight {
   pub readonly axes: Axes,
   pub readonly attitude: Turn,
@@ -22,6 +23,7 @@ pub type Flight {
   pub readonly flips: Flips = Flips(),
   pub readonly seconds: F64 = 0.0,
   pub readonly has_antenna: Bool = false,
+  pub readonly was_settled: Bool = false,
 }
   // A tool with a tie has no unstable axis to reverse.
   claim @axes.resistances.has_unstable_axis() or @flips.count == 0
@@ -30,6 +32,10 @@ pub type Flight {
     identical(@momentum, old @momentum)
       and identical(@axes, old @axes)
       and @flips.count >= old @flips.count
+  }
+  // While the antenna stays on, "Settled" is never taken back.
+  claim every pub method {
+    if @has_antenna and Behavior.of(old self) == :settled { Behavior.of(self) == :settled }
   }
 
 pub fn Flight.new(axes: Axes, attitude: Turn, momentum: Vector) -> Flight {
@@ -53,9 +59,7 @@ pub fn Flight.set_antenna(edit self, is_on: Bool) {
 pub fn Flight.step(edit self) {
   claim @has_shown_counter(old @flips.seen)
 
-  // "Settled" is never taken back.
-  claim if Behavior.of(old self) == :settled { Behavior.of(self) == :settled }
-
+  @was_settled = @has_antenna and Behavior.of(self) == :settled
   @tumble()
   if @has_antenna { @drain() }
   @seconds += step_seconds

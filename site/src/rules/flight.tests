@@ -189,12 +189,6 @@ fn expect_to_settle(start: Flight) {
   }
 
   expect flight.flips.count == flips
-
-  // A skip goes on a little further, and gets there too.
-  while not behavior.is_safely_settled(flight) {
-    for _ in 0..48 { flight.step() }
-    expect Behavior.of(flight) == :settled and flight.seconds < longest_wait
-  }
 }
 
 test "any throw of any tool settles within thirty turns of its final twirl" (
