@@ -85,6 +85,22 @@ test "a change of address doesn't disturb the flight, the focus or the scroll" {
   expect tab.is_focused("T-handle") and tab.bounding_box("T-handle") == place
 }
 
+test "after Back from a fragment, the address names the tool that's shown, and it flies on" {
+  set_time_limit(120s)
+  tab = arrive("/?tool=uuu")
+  tab.visit("/?tool=uuu#x")
+  tab.click("Jack")
+  tab.type("Speed", "140")
+  tab.click("Pause")
+  flight = shown(tab, ".caption strong, .momentum")
+  tab.back()
+  tab.click("Copy a link to this tool")
+  expect tab.copied() is some(link) and link.ends_with(tab.address())
+  expect shown(tab, ".caption strong, .momentum") == flight
+  tab.reload()
+  expect shown(tab, ".toolbox [aria-pressed=true]") == "Jack"
+}
+
 test "a broken link says so, and shows the T-handle" {
   tab = arrive("/?tool=uuuuuuuu")
   wait(200ms)
