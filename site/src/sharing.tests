@@ -230,3 +230,42 @@ test "a link to a throw also waits to be started if the viewer asks for less mot
   tab.visit(throw_link)
   expect shown(tab, ".caption strong, .momentum") == "Paused | 54.22 g·m²/s"
 }
+
+// A fragment gives one page several places in the browser's history, each with its own address.
+test "wherever Back and Forward go within the page, the address is right for the tool" {
+  set_time_limit(5m)
+  opening = each("/", "/?tool=uuu", "/?tool=x", throw_link)
+  tab = arrive(opening)
+  for fragment in ["#a", "#b"] {
+    tab.visit("{opening}{fragment}")
+    expect tab.address() == "{opening}{fragment}"
+  }
+
+  var right = Text(opening)
+  for step in [
+    "back", "Jack", "back", "forward", "Wheel", "T-handle", "forward", "Crank", "reload", "back",
+    "back", "forward",
+  ] {
+    match step {
+      "back" => tab.back()
+      "forward" => tab.forward()
+      "reload" => tab.reload()
+      else => {
+        click_each(tab, [step, "Copy a link to this tool"])
+        if opening != "/" { right = "/?{(tab.copied() else "").cut('?').1 else ""}" }
+      }
+    }
+
+    expect tab.address().cut('#').0 == right
+  }
+}
+
+test "coming back from another page leaves a throw or a broken tool in the address" {
+  set_time_limit(120s)
+  address = each(throw_link, "/?tool=x")
+  tab = arrive(address)
+  tab.visit("/?elsewhere")
+  tab.back()
+  wait(200ms)
+  expect tab.address() == address
+}
