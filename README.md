@@ -7,7 +7,7 @@ Spin a handle in weightlessness and it turns around by itself, again and again. 
 - **Map it.** The same ball, held still, is a map of the paths that the spin can follow, and it's shaded where a throw flips. Drag it or use the arrow keys to turn it. Click a spot, or type its Tilt from B's solid end and its Bearing around B, which is 0 toward A's and 90 toward C's. Then read its outlook, and press "Throw from here". Speed then throws again from that flight's spot, until the tool is touched in another way.
 - **Drain it.** Switch on the floppy antenna, and the wobble dies away into a flat twirl. At 70 rpm, the T-handle takes up to half a minute. A slender tool that's spun about its length takes minutes or more, so press "Skip to the twirl", or S.
 - **Build it.** Pick a joint, click a + to add a rod, and choose a bolt. A tool has up to 40 rods, on a grid that reaches five rods each way. Each one that you change is kept in your browser, and "Kept tools" lists them all, the latest first, each with a small picture. "My tool" is the latest.
-- **Share it.** Any tool can be copied as a link. An address that came with a tool in it, even a broken one, follows each change of the tool that's shown, and adds nothing to the browser's history. A bare address stays bare. A link to a throw adds the picked spot, the speed and the antenna, and the address keeps those until the tool changes.
+- **Share it.** Any tool can be copied as a link. An address that came with a tool in it, even a broken one, follows each change of the tool that's shown, and adds nothing to the browser's history. It goes on naming that tool if Back or Forward stays within the page. A bare address stays bare. A link to a throw adds the picked spot, the speed and the antenna, and the address keeps those until the tool changes.
 
 It's written in Stet, whose pages are experimental, and it has been tried only in Chromium.
 

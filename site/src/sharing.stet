@@ -72,7 +72,18 @@ pub fn throw_in_address() -> LinkedThrow? {
 // Choosing the same tool again isn't a change, so its throw stays.
 pub fn update_address(shown: Tool) {
   if linked_tool() == shown and throw_in_address() is not none { return }
+  name_in_address(shown)
+}
+
+fn name_in_address(shown: Tool) {
   if router.query("tool") is not none { router.replace("?tool={recipe.spell(shown)}") }
+}
+
+// Back and Forward among fragments don't reload the page, but may bring back an older query.
+task correct_old_address {
+  restart on router.url.cut('#').0
+
+  if router.arrival == :back_forward { name_in_address(orbit.shown.tool) }
 }
 
 task report_broken_link {

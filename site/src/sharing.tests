@@ -251,7 +251,8 @@ test "wherever Back and Forward go within the page, the address is right for the
       "forward" => tab.forward()
       "reload" => tab.reload()
       else => {
-        click_each(tab, [step, "Copy a link to this tool"])
+        tab.click(step)
+        tab.press_in("Copy a link to this tool", "enter")
         if opening != "/" { right = "/?{(tab.copied() else "").cut('?').1 else ""}" }
       }
     }
