@@ -46,8 +46,7 @@ fn copy_with(subject: Str, ending: Str) {
   } else {
     toasts.show("This browser wouldn't copy the link. It is {link}", kind: :error, duration: 0s)
 
-    // The newest is at the top, so if they've been scrolled, an older link would be the one in
-    // view.
+    // The newest notice is at the top, which may have been scrolled out of view.
     Window.scroll("toast-list", 0, 0)
   }
 }

@@ -91,7 +91,8 @@ fn choose(built: Tool, origin: Origin) {
 fn rework(built: Tool, joint: Cell) {
   if built == @current.tool { return }
 
-  // Undo stops where this tool was chosen, so that it can't reach those that were finished before.
+  // A first change makes this the tool that was changed last. Undo stops where it was chosen, so
+  // that it can't reach those that were finished before.
   if @origin != :changed {
     @history.clear()
     @last_changed = entry_of(@origin)

@@ -26,9 +26,10 @@ pub fn spelled(spelling: Str) -> Tool {
 }
 
 // B and C differ by four parts in a trillion, and by eight.
-pub const near_tie_of_36 =
-  "3l1ll2l3d1d1uurf2l2u1fd3ubdrbb2l2u1bd3ufdrfrrrr2dr3r2f3bb3fr1u2ru2ll2u2uuddl2rdrrdldlduu1l3rdllduul"
-pub const near_tie_of_28 = "3l1lldl2ff1bbbb1ffu3u1dl1rdrurd2f3uu2ddbb3uu2ddfuulrdrrr1rfbbfllu3udr1ld"
+pub const near_tie_of_36 = "3l1ll2l3d1d1uurf2l2u1fd3ubdrbb2l2u1bd3ufdrfrrrr2dr3r2f3bb3fr1u2ru2ll2u2uuddl2rdrrdldlduu1l3rdllduul"
+
+pub const near_tie_of_28 =
+  "3l1lldl2ff1bbbb1ffu3u1dl1rdrurd2f3uu2ddbb3uu2ddfuulrdrrr1rfbbfllu3udr1ld"
 
 // The momentum of a spin, added up over each rod and bolt. It uses neither the tensor nor the axes.
 pub fn momentum_of_parts(built: Tool, spin: Vector) -> Vector {
