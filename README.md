@@ -54,7 +54,7 @@ Three gaps apply to every rule below. What the page draws and prints is only tes
 - Proved: any tilt, bearing and speed that the controls can give are read back as they were, and no others are read.
 - Only tested: putting them in the link, finding them in the address, and making the throw.
 
-**With the antenna on, any tool settles.** It takes at most thirty turns of its final twirl, and so no longer than the page says. "Settled" means that from then on the momentum stays within 1° of flat, and the spin within 3° of the momentum. While the antenna stays on, the word is never taken back, however nearly the tool ties.
+**With the antenna on, any tool settles.** It takes at most thirty turns of its final twirl, and so no longer than the page says. "Settled" promises that while the antenna stays on, the momentum stays within 1° of flat, and the spin within 3° of the momentum. Meanwhile the word is never taken back, however nearly the tool ties. A very near tie may drift off flat once its antenna is off.
 
 - Proved: a flight that's settled is still settled after any step of time, and after anything else that leaves its antenna on.
 - Only tested: that it does settle in time, and that it's then as flat and steady as the word means. That's tried on generated tools, the slenderest ones, perfect spins, and ties as near as a float can hold.
@@ -63,7 +63,7 @@ A slender tool doesn't settle any sooner, since the antenna may borrow only 3% o
 
 **A skip only saves the wait.** "Skip to the twirl" is there, and S works, just while the page says "Losing energy". A skip takes the very steps that waiting would, so it ends in the same twirl, with the same energy, and counts the flips on the way. The balls and the chart then show the last half minute of that flight, and the chart labels every other tick if its times would run together. It ends within a second of flight of the first moment of "Settled".
 
-The page says "Skipping ahead" from the press until the skip is over, and goes on answering meanwhile. Pausing, switching the antenna off or touching the tool stops a skip where it has got to, and it doesn't start again by itself. Changing the pace doesn't stop it. The longer the wait, the longer the skip. Timed by hand on a desktop, the Crank's three minutes took a quarter of a second, and the slenderest tool's 32 hours at 10 rpm took a minute and a half, at 60 frames a second throughout.
+The page says "Skipping ahead" from the press until the skip is over, and goes on answering meanwhile. Pausing, switching the antenna off or touching the tool stops a skip where it has got to, and it doesn't start again by itself. Changing the pace doesn't stop it. The longer the wait, the longer the skip, and the time depends on the machine. Timed by hand, the Crank's three minutes took a quarter of a second, and the slenderest tool's 32 hours at 10 rpm took from 88 to 263 seconds.
 
 - Proved: each second of a skip leaves the flight just as that many ordinary steps would, and leaves the momentum, the antenna, the pace, the speed and the flight's spot alone. A skip that ends by itself ends on a flight that the page calls "Settled". Asking for a skip starts one just when the tool is losing energy and isn't paused, and the asking itself never changes the flight. Pausing, switching the antenna off, a throw, a catch, a new tool or a change of tab stops it.
 - Checked by the compiler: the code that asks for a skip is reached only through a shortcut or the cabin's buttons.
@@ -88,6 +88,12 @@ Undoing a tool's first change takes it off the list, since it's then the ready-m
 ## What's simplified
 
 The antenna is a model of lost energy, and not of a wire. It weighs nothing, drains far faster than a real one, and its drawn flexing follows the spin without pushing back.
+
+## Limits
+
+- P doesn't pause with a Cyrillic keyboard layout.
+- The promise of thirty turns has little to spare. The slowest throw that's known takes 29.4, so try it after any change to the antenna: `/?tool=dd1d2d3d3ufbuuuuuu1u2u3u3dlrdddd&tilt=90&bearing=0&rpm=85&antenna=on`.
+- If the browser's storage is full or blocked, the page says that it couldn't save. If the saved list can't be read, the page starts a new one, and keeps the old text under another key.
 
 ## The code
 
