@@ -13,6 +13,14 @@ test "the page opens on a handle that flips by itself" {
   expect shown(tab, ".counter small") == "3.45 s apart"
 }
 
+test "the counter says one flip with no interval, and then two with the time between them" {
+  tab = arrive()
+  for words in ["1 | flip", "2 | flips | 3.45 s apart"] {
+    wait(interval)
+    expect shown(tab, ".counter > *") == words
+  }
+}
+
 test "the middle resistance is the one that's marked unstable" {
   tab = arrive()
   expect shown(tab, ".role") == "Stable | Unstable | Stable"
@@ -20,6 +28,12 @@ test "the middle resistance is the one that's marked unstable" {
   bars = tab.bounding_boxes(css(".axes .bar"))
   expect (bars[0].width / bars[2].width).is_near(0.446, 0.005)
   expect (bars[1].width / bars[2].width).is_near(0.559, 0.005)
+}
+
+test "a near tie gets the decimals that tell its axes apart" {
+  tab = arrive("/?tool=dd1d2d3d3ufbuuuuuu1u2u3u3dlrdddd")
+  expect shown(tab, ".role") == "Stable | Unstable | Stable"
+  expect shown(tab, ".figure") == "1,897.432 g·cm² | 718,840.000 g·cm² | 718,840.001 g·cm²"
 }
 
 test "ties are shown as ties, and never flip" {

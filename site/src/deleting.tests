@@ -45,6 +45,22 @@ test "with none left, both buttons are disabled, and an older page's tools don't
   expect tab.is_disabled("My tool") and tab.is_disabled("Kept tools")
 }
 
+test "deleting the last tool leaves the list open, the bench alone and a notice for ten seconds" {
+  set_time_limit(120s)
+  tab = arrive()
+  click_each(tab, ["Build your own", "Start over", "Up", "Kept tools", "Delete 1 rod, 20 g"])
+  expect tab.is_visible("None are left. Any tool that you change is kept here.")
+  expect tab.is_focused("Close")
+  tab.click("Close")
+  wait(9s)
+  expect tab.is_visible("Deleted: 1 rod, 20 g")
+  wait(2s)
+  expect tab.count(css(".toast")) == 0
+  expect shown(tab, ".rods, .mass") == "1 of 40 used | 20 g in all"
+  tab.reload()
+  expect tab.is_disabled("Kept tools")
+}
+
 fn with_twins() -> BrowserTab {
   tab = arrive()
   click_each(tab, ["Build your own", "Start over", "Up", "Jack", "Start over", "Up"])

@@ -96,6 +96,19 @@ test "so is the plain list that it kept after that, in the same order" {
   expect listed(tab) == "7 rods, 440 g | 2 rods, 35 g | 1 rod, 20 g | 1 rod, 215 g | 1 rod, 20 g"
 }
 
+test "the list that was last saved is read as it's written, and an older page's is then ignored" {
+  set_time_limit(120s)
+  tab = arrive()
+  entries = `[{"id":2,"recipe":"ulrd","changed":2},{"id":1,"recipe":"u3d","changed":4}]`
+  tab.store(:unsent, "kept-tools", `{"entries":` + entries + `,"changes":4}`)
+  tab.store(:unsent, "my-tools", `{"recipes":["uuuddd"]}`)
+  tab.reload()
+  expect listed(tab) == "1 rod, 215 g | 2 rods, 35 g"
+  click_each(tab, ["Build your own", "Kept tools", "2 rods, 35 g", "50 g"])
+  tab.reload()
+  expect listed(tab) == "2 rods, 80 g | 1 rod, 215 g"
+}
+
 test "of two tools that look alike, a change replaces the one that was chosen" {
   set_time_limit(120s)
   tab = with_own_tool()

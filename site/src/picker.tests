@@ -80,6 +80,19 @@ test "the outlook follows the fields, the speed and the tool, and the spot keeps
   expect fields(tab) == "90, 16"
 }
 
+test "a spot that's too close to call is on the brink, and the antenna doesn't change its outlook" {
+  set_time_limit(120s)
+  tab = arrive()
+  type_spot(tab, 30, 78)
+  expect shown(tab, ".outlook") == "Too close to call"
+  tab.click("Throw from here")
+  expect shown(tab, ".caption strong") == "On the brink of flipping"
+  tab.click("Floppy antenna")
+  expect shown(tab, ".outlook") == "Too close to call"
+  tab.type("Bearing", "70")
+  expect shown(tab, ".outlook") == "Without the antenna: Circles C, and flips every 0.85 s"
+}
+
 test "the fields refuse all but whole degrees in their range, and typing leaves the flight alone" {
   set_time_limit(120s)
   tab = arrive()

@@ -53,6 +53,22 @@ test "a very near tie stays settled after its skip" {
   }
 }
 
+test "a tool that has settled spins steadily without its antenna, and is settled at once with it" {
+  set_time_limit(120s)
+  tab = arrive()
+  tab.click("Floppy antenna")
+  tab.press("s")
+  expect becomes_true(2s, () => says(tab) == "Settled")
+  expect shown(tab, ".momentum, .energy") == "22.98 g·m²/s | 47.1 mJ"
+  figures = shown(tab, ".counter, .gauges dd")
+  tab.click("Floppy antenna")
+  wait(10s)
+  expect says(tab) == "Spinning steadily"
+  tab.click("Floppy antenna")
+  expect says(tab) == "Settled" and not has_button(tab)
+  expect shown(tab, ".counter, .gauges dd") == figures
+}
+
 test "a skip isn't a throw or a touch" {
   address = "/?tool=ll2rrrr2lluuu2&tilt=35&bearing=90&rpm=70&antenna=on"
   tab = arrive(address)
@@ -134,6 +150,20 @@ test "a long skip says so, and goes on through whatever doesn't touch the tool" 
     wait(400ms)
     expect says(tab) == "Skipping ahead" and not has_button(tab) and shown(tab, ".wobble") != wobble
   }
+}
+
+test "the forecast goes during a skip and a pause, and comes back the same" {
+  set_time_limit(120s)
+  forecast = "Heading for a flat twirl at 0.0042 rpm. That takes 119 hours at most."
+  tab = arrive(longest_wait)
+  expect says(tab) == "Losing energy" and shown(tab, ".forecast") == forecast
+  for (key, word) in [("s", "Skipping ahead"), ("p", "Paused")] {
+    tab.press(key)
+    expect says(tab) == word and tab.count(css(".forecast")) == 0
+  }
+
+  tab.press("p")
+  expect says(tab) == "Losing energy" and shown(tab, ".forecast") == forecast
 }
 
 test "pausing or switching the antenna off stops a skip for good, where it has got to" {

@@ -1,5 +1,5 @@
 import test_tabs { BrowserTab, css, wait }
-import ./visitor { arrive, click_each, flip_count, interval, shown }
+import ./visitor { arrive, click_each, flip_count, interval, listed, shown }
 
 with test_tabs
 
@@ -77,6 +77,18 @@ test "a cut takes the whole branch, and can be undone and redone" {
   expect shown(tab, ".mass") == "395 g in all" and tab.is_disabled("Undo")
   click_each(tab, ["Redo", "Jack", "Undo"])
   expect shown(tab, ".mass") == "270 g in all"
+}
+
+test "the first joint can't be cut, and undoing a cut selects the joint that was cut" {
+  set_time_limit(120s)
+  tab = empty_bench()
+  click_each(tab, ["Up", "Up", "Next joint"])
+  expect tab.is_disabled("Cut off")
+  click_each(tab, ["Next joint", "Cut off"])
+  expect shown(tab, ".rods, .mass") == "0 of 40 used | 5 g in all"
+  click_each(tab, ["Undo", "200 g", "Copy a link to this tool"])
+  expect tab.copied() is some(link) and link.ends_with("?tool=u3udd")
+  expect tab.is_disabled("Redo") and listed(tab) == "2 rods, 230 g"
 }
 
 // These rods go on in another order than their recipe lists them in.
