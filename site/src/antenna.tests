@@ -1,5 +1,5 @@
 import test_tabs { css, wait }
-import ./visitor { arrive, click_each, flip_count, interval, shown }
+import ./visitor { arrive, click_each, flip_count, interval, says, shown }
 
 with test_tabs
 
@@ -10,10 +10,10 @@ test "the antenna drains the energy but not the momentum, until the twirl is fla
   tab.click("Floppy antenna")
   tab.click("4×")
   wait(2s)
-  expect shown(tab, ".caption strong") == "Losing energy"
+  expect says(tab) == "Losing energy"
   expect tab.count(css(".forecast")) == 1
   wait(15s)
-  expect shown(tab, ".caption strong") == "Settled" and tab.count(css(".forecast")) == 0
+  expect says(tab) == "Settled" and tab.count(css(".forecast")) == 0
   expect shown(tab, ".gauges dd") == "22.98 g·m²/s | 47.1 mJ | 0°"
   flips = flip_count(tab)
   wait(3s)
@@ -37,7 +37,7 @@ test "the antenna stays on for the next throw" {
   tab.click("Floppy antenna")
   tab.click("Satellite")
   tab.click("Spin about A")
-  expect tab.is_checked("Floppy antenna") and shown(tab, ".caption strong") == "Losing energy"
+  expect tab.is_checked("Floppy antenna") and says(tab) == "Losing energy"
 }
 
 test "while it's losing energy, the page gives the final twirl and the longest wait, at any pace" {
@@ -55,8 +55,9 @@ test "while it's losing energy, the page gives the final twirl and the longest w
   for pace in ["¼×", "1×", "4×"] {
     tab.click(pace)
     wait(1s)
-    expect shown(tab, ".caption strong, .forecast")
-      == "Losing energy | Heading for a flat twirl at {twirl} rpm. That takes {longest} at most."
+    expect says(tab) == "Losing energy"
+      and shown(tab, ".forecast")
+        == "Heading for a flat twirl at {twirl} rpm. That takes {longest} at most."
   }
 }
 
@@ -66,7 +67,7 @@ test "at 1×, the T-handle has settled by the time that's given" {
   tab.click("Floppy antenna")
   expect shown(tab, ".forecast").ends_with("46 seconds at most.")
   wait(46s)
-  expect shown(tab, ".caption strong") == "Settled"
+  expect says(tab) == "Settled"
 }
 
 test "on a phone, the forecast is all in the cabin, and clear of its buttons and its count" {

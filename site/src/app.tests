@@ -1,5 +1,5 @@
 import test_tabs { BrowserTab, css, open_blank_tab, wait }
-import ./visitor { arrive, click_each, flip_count, interval, shown }
+import ./visitor { arrive, click_each, flip_count, interval, says, shown }
 
 with test_tabs
 
@@ -79,8 +79,8 @@ test "a wheel that's going end over end says so, and why it counts no flips" {
   tab = arrive()
   click_each(tab, ["Wheel", "Spin about A"])
   tab.type("Aim off by", "30")
-  expect shown(tab, ".caption strong, .caption span")
-    == "Rolling over | Its tied axes swap ends, but a tie counts no flips."
+  expect says(tab) == "Rolling over"
+    and shown(tab, ".caption span") == "Its tied axes swap ends, but a tie counts no flips."
 }
 
 test "a new throw starts the count again, and a stable axis adds nothing to it" {
@@ -110,7 +110,7 @@ test "each button and key throws about the axis that it names" {
 test "a slender tool that's thrown about B goes end over end, and doesn't spin about its length" {
   tab = arrive("/?tool=uuu")
   tab.click("Spin about B")
-  expect shown(tab, ".caption strong, .wobble") == "Spinning steadily | 2°"
+  expect says(tab) == "Spinning steadily" and shown(tab, ".wobble") == "2°"
 }
 
 test "twice the speed gives twice the flips" {
@@ -137,9 +137,9 @@ test "time can be stopped, hurried and slowed" {
 test "keys pause, throw, undo and redo" {
   tab = arrive()
   tab.press("p")
-  expect shown(tab, ".caption strong") == "Paused"
+  expect says(tab) == "Paused"
   tab.press("c")
-  expect shown(tab, ".caption strong") == "Spinning steadily"
+  expect says(tab) == "Spinning steadily"
   tab.click("Build your own")
   tab.click("Down")
   tab.press("ctrl+z")
@@ -147,14 +147,14 @@ test "keys pause, throw, undo and redo" {
   tab.press("ctrl+shift+z")
   expect shown(tab, ".rods") == "8 of 40 used"
   tab.press("b")
-  expect shown(tab, ".caption strong") == "Flipping by itself"
+  expect says(tab) == "Flipping by itself"
 }
 
 test "the page waits to be started if the viewer asks for less motion" {
   tab = open_blank_tab()
   tab.set_reduced_motion(true)
   tab.visit("/")
-  expect shown(tab, ".caption strong") == "Paused"
+  expect says(tab) == "Paused"
 }
 
 test "both tabs fit a phone" {

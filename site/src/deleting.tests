@@ -1,6 +1,8 @@
 // Deleting a kept tool, and putting it back.
 import test_tabs { BrowserTab, css, wait }
-import ./visitor { arrive, click_each, delete_kept, interval, listed, shown, with_three_tools }
+import ./visitor {
+  arrive, click_each, delete_kept, interval, listed, rods_and_mass, says, shown, with_three_tools,
+}
 
 with test_tabs
 
@@ -56,7 +58,7 @@ test "deleting the last tool leaves the list open, the bench alone and a notice 
   expect tab.is_visible("Deleted: 1 rod, 20 g")
   wait(2s)
   expect tab.count(css(".toast")) == 0
-  expect shown(tab, ".rods, .mass") == "1 of 40 used | 20 g in all"
+  expect rods_and_mass(tab) == "1 of 40 used | 20 g in all"
   tab.reload()
   expect tab.is_disabled("Kept tools")
 }
@@ -147,7 +149,7 @@ test "opening the list, deleting and putting back don't touch the flight" {
   delete_kept(tab, 1)
   tab.click("Put it back")
   expect listed(tab) == "7 rods, 440 g"
-  expect shown(tab, ".caption strong, .counter strong, .momentum") == "Paused | 1 | 22.98 g·m²/s"
+  expect says(tab) == "Paused" and shown(tab, ".counter strong, .momentum") == "1 | 22.98 g·m²/s"
   tab.click("Play")
   wait(interval)
   expect shown(tab, ".counter strong, .counter small") == "2 | 3.45 s apart"

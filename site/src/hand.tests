@@ -1,5 +1,5 @@
 import test_tabs { BrowserTab, css, wait }
-import ./visitor { arrive, chalk, flip_count, interval, on_ball, pink, shown }
+import ./visitor { arrive, chalk, flip_count, interval, on_ball, pink, says, shown }
 
 with test_tabs
 
@@ -38,10 +38,10 @@ test "a drag catches the tool, and one that stops before it ends leaves it at re
   tab = arrive()
   wait(interval)
   sweep(tab)
-  expect shown(tab, ".caption strong") == "In your hand" and flip_count(tab) == "0"
+  expect says(tab) == "In your hand" and flip_count(tab) == "0"
   wait(1s)
   tab.pointer_up()
-  expect shown(tab, ".caption strong") == "At rest"
+  expect says(tab) == "At rest"
   expect shown(tab, ".gauges dd") == "0.00 g·m²/s | 0.0 mJ | 0°"
 }
 
@@ -56,7 +56,7 @@ test "a flick spins the glass as fast as the pointer moved" {
   // The jack's resistance is 1.5375 g·m² about any line.
   spin = 1000.0 / (0.37 * tab.bounding_box(css(".scene")).height)
   expect shown(tab, ".momentum") == "{(1.5375 * spin).to_fixed(3)} g·m²/s"
-  expect shown(tab, ".caption strong") == "Spinning steadily" and tab.is_visible("Pause")
+  expect says(tab) == "Spinning steadily" and tab.is_visible("Pause")
 }
 
 // Curl your right hand's fingers the way that the glass was pushed, and your thumb is the momentum.
@@ -93,11 +93,10 @@ test "a finger flicks the tool, but a canceled drag leaves it at rest" {
   for is_canceled in [true, false, true] {
     tab.finger_down(css(".scene"), 400.0, 300.0)
     slide(tab, 400.0)
-    expect shown(tab, ".caption strong") == "In your hand"
+    expect says(tab) == "In your hand"
     if is_canceled { tab.cancel_touch() } else { tab.finger_up() }
     wait(400ms)
-    expect shown(tab, ".caption strong")
-      == if is_canceled { "At rest" } else { "Spinning steadily" }
+    expect says(tab) == if is_canceled { "At rest" } else { "Spinning steadily" }
     expect arrow_points(tab, 0.0, 1.0) == not is_canceled
   }
 }
@@ -128,7 +127,7 @@ test "with two fingers, the tool is held until the last one lifts" {
   tab.finger_down(css(".scene"), 200.0, 300.0, finger: 2)
   tab.finger_up(finger: leaving)
   wait(400ms)
-  expect shown(tab, ".caption strong, .momentum") == "In your hand | 0.00 g·m²/s"
+  expect says(tab) == "In your hand" and shown(tab, ".momentum") == "0.00 g·m²/s"
   slide(tab, x, finger: staying)
   tab.finger_up(finger: staying)
   wait(400ms)
@@ -141,10 +140,10 @@ test "a finger that's canceled doesn't take the tool from the mouse" {
   sweep(tab)
   tab.finger_down(css(".scene"), 200.0, 300.0)
   tab.cancel_touch()
-  expect shown(tab, ".caption strong") == "In your hand"
+  expect says(tab) == "In your hand"
   wait(1s)
   tab.pointer_up()
-  expect shown(tab, ".caption strong") == "At rest"
+  expect says(tab) == "At rest"
 }
 
 test "a throw by key takes the tool from the hand, and letting go doesn't stop it" {
@@ -182,20 +181,20 @@ test "a badly thrown wheel wobbles" {
   tab.click("Spin about C")
   tab.type("Aim off by", "30")
   wait(1s)
-  expect shown(tab, ".caption strong") == "Wobbling" and shown(tab, ".wobble") == "14°"
+  expect says(tab) == "Wobbling" and shown(tab, ".wobble") == "14°"
 }
 
 test "a keyboard can stop the tool, and flick it" {
   tab = arrive()
   tab.click("Jack")
   tab.press("l")
-  expect shown(tab, ".caption strong") == "At rest"
+  expect says(tab) == "At rest"
 
   // The jack's resistance is 1.5375 g·m², and 140 rpm is 14.66 radians a second.
   tab.type("Speed", "140")
   tab.press("l")
   tab.press("shift+l")
-  expect shown(tab, ".caption strong, .momentum") == "Spinning steadily | 22.54 g·m²/s"
+  expect says(tab) == "Spinning steadily" and shown(tab, ".momentum") == "22.54 g·m²/s"
 }
 
 test "each key flicks the tool as a drag that way does" {

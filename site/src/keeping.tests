@@ -1,6 +1,6 @@
 // Nothing that a viewer builds is lost.
 import test_tabs { BrowserTab, css, wait }
-import ./visitor { arrive, click_each, listed, shown }
+import ./visitor { arrive, click_each, listed, rods_and_mass, shown }
 
 with test_tabs
 
@@ -13,7 +13,7 @@ fn with_own_tool() -> BrowserTab {
 
 fn expect_own_tool_kept(tab: BrowserTab) {
   click_each(tab, ["Build your own", "Kept tools", "1 rod, 215 g"])
-  expect shown(tab, ".rods, .mass") == "1 of 40 used | 215 g in all"
+  expect rods_and_mass(tab) == "1 of 40 used | 215 g in all"
 }
 
 test "trying a bolt on the T-handle the next day doesn't erase my tool" {

@@ -2,7 +2,7 @@
 import json
 import test_tabs { BoundingBox, BrowserTab, css, wait }
 import ./rules/recipe
-import ./visitor { arrive, listed, shown, with_three_tools }
+import ./visitor { arrive, listed, rods_and_mass, with_three_tools }
 
 with test_tabs
 
@@ -113,7 +113,7 @@ test "a keyboard reaches each of fifty tools, and shows it, in a window of any s
   tab.press("enter")
   expect tab.is_focused("Kept tools")
   tab.click("Build your own")
-  expect shown(tab, ".rods, .mass") == "2 of 40 used | 230 g in all"
+  expect rods_and_mass(tab) == "2 of 40 used | 230 g in all"
 }
 
 test "a finger scrolls to the last of fifty tools on a phone" {

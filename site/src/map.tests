@@ -1,7 +1,7 @@
 // These tests look at the map, and point at it.
 import test_tabs { BrowserTab, css, open_blank_tab, wait }
 import ./rules/geometry { turn_by, vector }
-import ./visitor { arrive, chalk, fields, interval, is_in_view, pink, shown, type_spot }
+import ./visitor { arrive, chalk, fields, interval, is_in_view, pink, says, shown, type_spot }
 
 with test_tabs
 
@@ -188,7 +188,7 @@ test "a drag turns the map and picks nothing, and the flight goes on as it was" 
   tab.click(css(".still"))
   expect fields(tab) == "90, 90"
   tab.press("left")
-  expect shown(tab, ".caption strong, .counter strong, .momentum") == "Paused | 1 | 22.98 g·m²/s"
+  expect says(tab) == "Paused" and shown(tab, ".counter strong, .momentum") == "1 | 22.98 g·m²/s"
   tab.click("Play")
   wait(interval)
   expect shown(tab, ".counter strong, .counter small") == "2 | 3.45 s apart"

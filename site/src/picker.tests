@@ -1,5 +1,7 @@
 import test_tabs { BrowserTab, css, wait }
-import ./visitor { arrive, click_each, fields, flip_count, interval, is_in_view, shown, type_spot }
+import ./visitor {
+  arrive, click_each, fields, flip_count, interval, is_in_view, says, shown, type_spot,
+}
 
 with test_tabs
 
@@ -86,7 +88,7 @@ test "a spot that's too close to call is on the brink, and the antenna doesn't c
   type_spot(tab, 30, 78)
   expect shown(tab, ".outlook") == "Too close to call"
   tab.click("Throw from here")
-  expect shown(tab, ".caption strong") == "On the brink of flipping"
+  expect says(tab) == "On the brink of flipping"
   tab.click("Floppy antenna")
   expect shown(tab, ".outlook") == "Too close to call"
   tab.type("Bearing", "70")
@@ -116,7 +118,7 @@ test "the fields refuse all but whole degrees in their range, and typing leaves 
     tab.click("Dismiss")
   }
 
-  expect shown(tab, ".caption strong, .counter strong, .momentum") == "Paused | 1 | 22.98 g·m²/s"
+  expect says(tab) == "Paused" and shown(tab, ".counter strong, .momentum") == "1 | 22.98 g·m²/s"
 }
 
 test "with the antenna on, a perfect spin about A settles by the time that's given" {
@@ -130,7 +132,7 @@ test "with the antenna on, a perfect spin about A settles by the time that's giv
     == "Heading for a flat twirl at 31 rpm. That takes 58 seconds at most. | 18.31 g·m²/s"
   tab.click("4×")
   wait(58s / 4)
-  expect shown(tab, ".caption strong, .momentum, .energy") == "Settled | 18.31 g·m²/s | 29.9 mJ"
+  expect says(tab) == "Settled" and shown(tab, ".momentum, .energy") == "18.31 g·m²/s | 29.9 mJ"
 }
 
 test "on a phone, a throw brings the cabin and its count into view" {

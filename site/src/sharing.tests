@@ -1,5 +1,5 @@
 import test_tabs { BrowserTab, css, open_blank_tab, wait }
-import ./visitor { arrive, click_each, fields, interval, shown, type_spot }
+import ./visitor { arrive, click_each, fields, interval, says, shown, type_spot }
 
 with test_tabs
 
@@ -92,11 +92,11 @@ test "after Back from a fragment, the address names the tool that's shown, and i
   tab.click("Jack")
   tab.type("Speed", "140")
   tab.click("Pause")
-  flight = shown(tab, ".caption strong, .momentum")
+  flight = (says(tab), shown(tab, ".momentum"))
   tab.back()
   tab.click("Copy a link to this tool")
   expect tab.copied() is some(link) and link.ends_with(tab.address())
-  expect shown(tab, ".caption strong, .momentum") == flight
+  expect (says(tab), shown(tab, ".momentum")) == flight
   tab.reload()
   expect shown(tab, ".toolbox [aria-pressed=true]") == "Jack"
 }
@@ -112,7 +112,7 @@ test "a link waits to be started if the viewer asks for less motion" {
   tab = open_blank_tab()
   tab.set_reduced_motion(true)
   tab.visit("/?tool=r3lu3df2")
-  expect shown(tab, ".caption strong") == "Paused"
+  expect says(tab) == "Paused"
   tab.click("Build your own")
   expect shown(tab, ".mass") == "535 g in all"
 }
@@ -156,7 +156,7 @@ test "a link to a throw sets the controls and makes it, and the copied link does
   expect tab.copied() is some(link) and link.ends_with(ending)
   tab.visit(ending)
   expect tab.is_checked("Floppy antenna")
-  expect shown(tab, ".caption strong, .momentum") == "Losing energy | 54.22 g·m²/s"
+  expect says(tab) == "Losing energy" and shown(tab, ".momentum") == "54.22 g·m²/s"
 
   // Speed throws again from the link's spot.
   type_spot(tab, 60, 0)
@@ -201,7 +201,7 @@ test "a link whose throw can't be made says so, and the tool gets its usual one"
     tab.visit("{handle_link}{ending}")
     wait(200ms)
     expect tab.is_visible("That link's throw couldn't be made, so here's the usual one.")
-    expect shown(tab, ".caption strong, .momentum") == "Flipping by itself | 22.98 g·m²/s"
+    expect says(tab) == "Flipping by itself" and shown(tab, ".momentum") == "22.98 g·m²/s"
     expect fields(tab) == "10, 90" and tab.value("Speed") == "70"
   }
 }
@@ -219,7 +219,7 @@ test "a throw is ignored if its tool is broken or missing, and a tool alone gets
     wait(200ms)
     expect tab.count(css(".toast")) == notices
     expect shown(tab, ".toast").contains("That link's tool couldn't be built") == (notices == 1)
-    expect shown(tab, ".caption strong, .momentum") == "Flipping by itself | 22.98 g·m²/s"
+    expect says(tab) == "Flipping by itself" and shown(tab, ".momentum") == "22.98 g·m²/s"
     expect fields(tab) == "10, 90"
   }
 }
@@ -228,7 +228,7 @@ test "a link to a throw also waits to be started if the viewer asks for less mot
   tab = open_blank_tab()
   tab.set_reduced_motion(true)
   tab.visit(throw_link)
-  expect shown(tab, ".caption strong, .momentum") == "Paused | 54.22 g·m²/s"
+  expect says(tab) == "Paused" and shown(tab, ".momentum") == "54.22 g·m²/s"
 }
 
 // A fragment gives one page several places in the browser's history, each with its own address.

@@ -1,6 +1,6 @@
 import test_tabs { BrowserTab, becomes_true, css, open_blank_tab, wait }
 import ./rules/samples { near_tie_of_28, near_tie_of_36 }
-import ./visitor { arrive, click_each, fields, flip_count, is_in_view, on_ball, shown }
+import ./visitor { arrive, click_each, fields, flip_count, is_in_view, on_ball, says, shown }
 
 with test_tabs
 
@@ -8,8 +8,6 @@ const button = css("button", text: "Skip to the twirl")
 
 // The slenderest tool, which takes 32 hours to settle from this throw. Its wobble grows steadily.
 const longest_wait = "/?tool=uuuuudddddddddd&tilt=90&bearing=0&rpm=10&antenna=on"
-
-fn says(tab: BrowserTab) -> Text { shown(tab, ".caption strong") }
 
 fn has_button(tab: BrowserTab) -> Bool { tab.count(button) == 1 }
 
@@ -33,7 +31,7 @@ test "the satellite skips to its twirl, and a minute later it's just the same" {
   skip_within(tab, 2s)
   for time in [0s, 1m] {
     wait(time)
-    expect shown(tab, ".caption strong, .momentum, .energy") == "Settled | 11.19 g·m²/s | 25.6 mJ"
+    expect says(tab) == "Settled" and shown(tab, ".momentum, .energy") == "11.19 g·m²/s | 25.6 mJ"
     expect not has_button(tab)
   }
 }
@@ -48,7 +46,7 @@ test "a very near tie stays settled after its skip" {
   expect shown(tab, ".role") == "Stable | Unstable | Stable"
   skip_within(tab, 2s)
   for _ in 0..120 {
-    expect shown(tab, ".caption strong, .skip, .momentum, .energy") == "Settled | {gauges}"
+    expect says(tab) == "Settled" and shown(tab, ".skip, .momentum, .energy") == gauges
     wait(500ms)
   }
 }
@@ -84,7 +82,7 @@ test "a skip isn't a throw or a touch" {
   (red, _, blue) = on_ball(tab, ".still", 0.93, -0.02)
   expect red > blue + 40
   tab.type("Speed", "140")
-  expect shown(tab, ".caption strong, .momentum") == "Losing energy | 60.32 g·m²/s"
+  expect says(tab) == "Losing energy" and shown(tab, ".momentum") == "60.32 g·m²/s"
   expect has_button(tab)
 }
 
@@ -227,7 +225,7 @@ test "S skips too, even a wait of hours" {
   expect shown(tab, ".forecast").ends_with("{longest} at most.")
   tab.press("s")
   expect becomes_true(10s, () => says(tab) != "Skipping ahead")
-  expect shown(tab, ".caption strong, .momentum, .energy") == "Settled | {gauges}"
+  expect says(tab) == "Settled" and shown(tab, ".momentum, .energy") == gauges
 }
 
 // Each way back to "Losing energy" shows that S didn't leave a skip waiting to start.

@@ -2,18 +2,16 @@
 import random
 import test_tabs { BrowserTab, css, wait }
 import ./rules/tool { Bolt }
-import ./visitor { arrive, click_each, delete_kept, listed, shown, with_three_tools }
+import ./visitor { arrive, click_each, delete_kept, listed, rods_and_mass, shown, with_three_tools }
 
 with test_tabs
-
-fn on_bench(tab: BrowserTab) -> Text { shown(tab, ".rods, .mass") }
 
 test "holding Ctrl+Z stops where I chose this tool, and leaves the ones that I've finished" {
   set_time_limit(120s)
   tab = with_three_tools()
   for _ in 0..12 { tab.press("ctrl+z") }
   expect listed(tab) == "2 rods, 35 g | 2 rods, 35 g"
-  expect on_bench(tab) == "6 of 40 used | 665 g in all" and tab.is_disabled("Undo")
+  expect rods_and_mass(tab) == "6 of 40 used | 665 g in all" and tab.is_disabled("Undo")
   tab.click("Wheel")
   tab.reload()
   expect listed(tab) == "2 rods, 35 g | 2 rods, 35 g"
@@ -24,7 +22,7 @@ test "choices, and the changes before them, can be undone until I make another c
   tab = arrive()
   click_each(tab, ["Build your own", "Start over", "Up", "Up", "Up", "Cut off", "Jack", "Wheel"])
   click_each(tab, ["Undo", "Undo", "Undo"])
-  expect on_bench(tab) == "3 of 40 used | 50 g in all" and listed(tab) == "3 rods, 50 g"
+  expect rods_and_mass(tab) == "3 of 40 used | 50 g in all" and listed(tab) == "3 rods, 50 g"
   click_each(tab, ["Jack", "My tool", "Left", "Undo"])
   expect listed(tab) == "3 rods, 50 g" and tab.is_disabled("Undo")
   tab.click("Redo")
@@ -99,11 +97,11 @@ test "Undo and Redo never alter or remove a kept tool but the one that I changed
   tab = with_three_tools()
   var others = "2 rods, 35 g | 2 rods, 35 g"
   for press in drawn_presses(each(1, 2, 3)) {
-    before = on_bench(tab)
+    before = rods_and_mass(tab)
     make(tab, press)
     entries = listed(tab)
     all_but_latest = entries.cut_text(" | ").1 else ""
-    if press is :fit(_) and on_bench(tab) != before { others = all_but_latest }
+    if press is :fit(_) and rods_and_mass(tab) != before { others = all_but_latest }
     if press == :delete_latest { others = entries }
     expect others == all_but_latest or others == entries
   }

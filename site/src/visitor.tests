@@ -16,6 +16,12 @@ pub fn arrive(address: Str = "/") -> BrowserTab {
 
 pub fn shown(tab: BrowserTab, selector: Str) -> Text { tab.texts(css(selector)).join(" | ") }
 
+// The caption's headline, such as "Losing energy".
+pub fn says(tab: BrowserTab) -> Text { shown(tab, ".caption strong") }
+
+// What the builder says of the tool that's on the bench.
+pub fn rods_and_mass(tab: BrowserTab) -> Text { shown(tab, ".rods, .mass") }
+
 pub fn flip_count(tab: BrowserTab) -> Text { shown(tab, ".counter strong") }
 
 pub fn click_each(tab: BrowserTab, labels: [Str]) {

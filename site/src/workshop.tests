@@ -1,5 +1,5 @@
 import test_tabs { BrowserTab, css, wait }
-import ./visitor { arrive, click_each, flip_count, interval, listed, shown }
+import ./visitor { arrive, click_each, flip_count, interval, listed, rods_and_mass, says, shown }
 
 with test_tabs
 
@@ -29,7 +29,7 @@ test "a T-handle that's built by hand flips like the ready-made one" {
   click_each(tab, ["Left", "Left", "100 g", "Next joint", "Right", "Right", "100 g", "Next joint"])
   expect shown(tab, ".role") == "Stable | Tied | Tied"
   click_each(tab, ["Front", "Front", "Front", "100 g"])
-  expect shown(tab, ".rods, .mass") == "7 of 40 used | 395 g in all"
+  expect rods_and_mass(tab) == "7 of 40 used | 395 g in all"
   expect shown(tab, ".figure") == "24,983 g·cm² | 31,334 g·cm² | 56,059 g·cm²"
   tab.click(each("Spin it", "Spin about B"))
   wait(interval * 2)
@@ -85,7 +85,7 @@ test "the first joint can't be cut, and undoing a cut selects the joint that was
   click_each(tab, ["Up", "Up", "Next joint"])
   expect tab.is_disabled("Cut off")
   click_each(tab, ["Next joint", "Cut off"])
-  expect shown(tab, ".rods, .mass") == "0 of 40 used | 5 g in all"
+  expect rods_and_mass(tab) == "0 of 40 used | 5 g in all"
   click_each(tab, ["Undo", "200 g", "Copy a link to this tool"])
   expect tab.copied() is some(link) and link.ends_with("?tool=u3udd")
   expect tab.is_disabled("Redo") and listed(tab) == "2 rods, 230 g"
@@ -107,9 +107,9 @@ test "the largest tool flies, and takes no more rods" {
   rows = "u3" + "l3".repeat(10) + "f3" + "r3".repeat(10) + "u3" + "l3".repeat(10)
   tab = arrive("/?tool=3r3r3r3r3r3{rows}f3r3")
   wait(2s)
-  expect shown(tab, ".caption strong") == "Flipping by itself"
+  expect says(tab) == "Flipping by itself"
   tab.click("Build your own")
-  expect shown(tab, ".rods, .mass") == "40 of 40 used | 8,600 g in all" and tab.is_disabled("Down")
+  expect rods_and_mass(tab) == "40 of 40 used | 8,600 g in all" and tab.is_disabled("Down")
 }
 
 test "a keyboard can turn the tool on the bench" {
