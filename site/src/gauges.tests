@@ -1,10 +1,8 @@
 import test_tabs { wait }
+import ./rules/samples { heaviest }
 import ./visitor { arrive, shown }
 
 with test_tabs
-
-const heaviest =
-  "3{"r3u3f3".repeat(5)}{"l3".repeat(5)}rrrrr{"bdl".repeat(5)}{"l3d3b3".repeat(5)}{"u3".repeat(5)}"
 
 // A bare joint's resistance is 1 g·cm², and 70 rpm is 7.330 radians a second.
 test "the lightest tool's gauges don't read zero while it spins" {

@@ -1,5 +1,5 @@
 import test_tabs { BrowserTab, css, wait }
-import ./visitor { arrive, chalk, flip_count, interval, on_ball, pink, says, shown }
+import ./visitor { arrive, chalk, flip_count, interval, on_ball, pink, radius_of, says, shown }
 
 with test_tabs
 
@@ -25,12 +25,12 @@ fn slide(tab: BrowserTab, x: F64, finger: Int = 1) {
 
 // Whether the momentum's arrow has its head this way. Only the head reaches so far from the ball.
 fn arrow_points(tab: BrowserTab, right: F64, up: F64) -> Bool {
-  on_ball(tab, ".scene", 1.23 * right, 1.23 * up) == chalk
+  on_ball(tab, :cabin, 1.23 * right, 1.23 * up) == chalk
 }
 
 fn is_solid_b_at(tab: BrowserTab, x: F64, y: F64) -> Bool {
   around = [-0.04, -0.02, 0.02, 0.04].flat_map(dx => [-0.03, 0.0, 0.03].map(dy => (x + dx, y + dy)))
-  around.count(at => on_ball(tab, ".scene", at.0, at.1) == pink) >= 2
+  around.count(at => on_ball(tab, :cabin, at.0, at.1) == pink) >= 2
 }
 
 test "a drag catches the tool, and one that stops before it ends leaves it at rest" {
@@ -54,7 +54,7 @@ test "a flick spins the glass as fast as the pointer moved" {
   tab.pointer_up()
 
   // The jack's resistance is 1.5375 g·m² about any line.
-  spin = 1000.0 / (0.37 * tab.bounding_box(css(".scene")).height)
+  spin = 1000.0 / radius_of(tab, :cabin)
   expect shown(tab, ".momentum") == "{(1.5375 * spin).to_fixed(3)} g·m²/s"
   expect says(tab) == "Spinning steadily" and tab.is_visible("Pause")
 }
@@ -76,7 +76,7 @@ test "a flick spins the tool the way that it was dragged" {
 test "a held tool follows the drag" {
   tab = arrive()
   tab.click("Spin about B")
-  quarter_turn = 0.37 * tab.bounding_box(css(".scene")).height * 1.571
+  quarter_turn = radius_of(tab, :cabin) * 1.571
   tab.point_at(css(".scene"), 600.0, 300.0)
   tab.pointer_down()
   for (down, x, y) in [(0.0, -0.32, 0.23), (quarter_turn, -0.285, -0.958)] {

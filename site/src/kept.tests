@@ -1,8 +1,8 @@
 // The list of kept tools.
 import json
-import test_tabs { BoundingBox, BrowserTab, css, wait }
+import test_tabs { BrowserTab, css, wait }
 import ./rules/recipe
-import ./visitor { arrive, listed, rods_and_mass, with_three_tools }
+import ./visitor { arrive, is_inside, listed, rods_and_mass, window_of, with_three_tools }
 
 with test_tabs
 
@@ -73,13 +73,6 @@ test "no two different tools look alike, whether they differ by shape, by bolts 
   expect Set.of(looks).size == looks.size and looks.size == 50
 }
 
-fn is_inside(inner: BoundingBox, outer: BoundingBox) -> Bool {
-  inner.x >= outer.x
-    and inner.x + inner.width <= outer.x + outer.width
-    and inner.y >= outer.y
-    and inner.y + inner.height <= outer.y + outer.height
-}
-
 test "no picture is cut off" {
   set_time_limit(120s)
   tab = with_fifty_tools()
@@ -94,7 +87,6 @@ test "no picture is cut off" {
 test "a keyboard reaches each of fifty tools, and shows it, in a window of any size" {
   set_time_limit(5m)
   (width, height) = each((1400, 900), (360, 740), (740, 360))
-  screen = BoundingBox { x: 0.0, y: 0.0, width: F64(width), height: F64(height) }
   tab = with_fifty_tools()
   tab.resize(width, height)
   tab.press_in("Kept tools", "enter")
@@ -106,7 +98,7 @@ test "a keyboard reaches each of fifty tools, and shows it, in a window of any s
     }
 
     row = tab.bounding_box(css(".kept li:nth-child({number})"))
-    expect is_inside(row, list) and is_inside(row, screen)
+    expect is_inside(row, list) and is_inside(row, window_of(width, height))
   }
 
   tab.press("shift+tab")

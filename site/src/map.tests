@@ -1,23 +1,30 @@
 // These tests look at the map, and point at it.
 import test_tabs { BrowserTab, css, open_blank_tab, wait }
 import ./rules/geometry { turn_by, vector }
-import ./visitor { arrive, chalk, fields, interval, is_in_view, pink, says, shown, type_spot }
+import ./visitor {
+  arrive, chalk, click_at, fields, interval, is_in_view, pink, pixel_at, point_to, radius_of, says,
+  shown, type_spot,
+}
 
 with test_tabs
 
 const blue = (95, 208, 255)
 const green = (111, 227, 165)
 
-// Where a spot is on the canvas before the map's been turned, or none if it's on the far side. This
-// shares no code with the page.
-fn place_of(tab: BrowserTab, tilt: F64, bearing: F64) -> (F64, F64)? {
+// Where a spot is on the ball before the map's been turned, in radii. This shares no code with the
+// page.
+fn place_of(tilt: F64, bearing: F64) -> (F64, F64) {
   (down, round) = (tilt.to_radians(), bearing.to_radians())
   seen = turn_by(vector(0.4, -0.5, 0.0))
     .rotate(vector(down.sin() * round.sin(), down.sin() * round.cos(), down.cos()))
-  if seen.z < 0.25 { return none }
-  width = tab.bounding_box(css(".still")).width
-  scale = 0.44 * width * 48.0.sqrt() / (7.0 - seen.z)
-  (width / 2.0 + seen.x * scale, width / 2.0 - seen.y * scale)
+  if seen.z < 0.25 { panic("that spot faces away") }
+  scale = 48.0.sqrt() / (7.0 - seen.z)
+  (seen.x * scale, seen.y * scale)
+}
+
+fn pixel_of(tab: BrowserTab, tilt: F64, bearing: F64) -> (F64, F64) {
+  (x, y) = place_of(tilt, bearing)
+  pixel_at(tab, :still, x, y)
 }
 
 // Whether anything within a few pixels of a spot has about this color.
@@ -29,7 +36,7 @@ fn shows_near(
   wanted: (Int, Int, Int),
   reach: Int = 1,
 ) -> Bool {
-  (x, y) = place_of(tab, tilt, bearing) else panic("that spot faces away")
+  (x, y) = pixel_of(tab, tilt, bearing)
   for across in -reach..=reach {
     for down in [-1.0, 0.0, 1.0] {
       color = tab.color_at(css(canvas), x + F64(across), y + down)
@@ -42,14 +49,9 @@ fn shows_near(
 }
 
 // The shading is all that has more red than green, but for the dimmed brass, which has little blue.
-fn is_shaded(tab: BrowserTab, place: (F64, F64)) -> Bool {
-  color = tab.color_at(css(".ground"), place.0, place.1)
+fn is_shaded(tab: BrowserTab, pixel: (F64, F64)) -> Bool {
+  color = tab.color_at(css(".ground"), pixel.0, pixel.1)
   color.r > color.g + 15 and color.b > color.g
-}
-
-fn ball_width(tab: BrowserTab) -> F64 {
-  box = tab.bounding_box(css(".still"))
-  0.88 * min(box.width, box.height)
 }
 
 test "on a desktop, the ball is 280 pixels across and in view together with the cabin" {
@@ -57,7 +59,7 @@ test "on a desktop, the ball is 280 pixels across and in view together with the 
   tab = arrive()
   for (width, height) in [(980, 560), (1024, 768), (1366, 650), (1400, 900), (1920, 1080)] {
     tab.resize(width, height)
-    expect ball_width(tab) >= 280.0
+    expect 2.0 * radius_of(tab, :still) >= 280.0
     expect [".still", ".stage", ".chart"].all(part => is_in_view(tab, part, width, height))
     expect not tab.bounding_box(css(".still")).overlaps(tab.bounding_box(css(".stage")))
     expect not tab.bounding_box(css("h1")).overlaps(tab.bounding_box(css(".counter")))
@@ -70,7 +72,7 @@ test "on a phone, the ball is 280 pixels across, and nothing scrolls sideways" {
   tab = arrive()
   for (width, height) in [(320, 568), (360, 740), (740, 360)] {
     tab.resize(width, height)
-    expect ball_width(tab) >= 280.0 and not tab.overflows_horizontally(css("html"))
+    expect 2.0 * radius_of(tab, :still) >= 280.0 and not tab.overflows_horizontally(css("html"))
   }
 }
 
@@ -82,10 +84,7 @@ test "just those spots are shaded whose throws are said to flip" {
   type_spot(tab, 90, 180)
   wait(400ms)
   spots = [(30, 0), (60, 0), (80, 0), (22, 90), (40, 90), (60, 60), (62, 100), (30, 300), (65, 30)]
-  shaded = spots.map(((tilt, bearing)) => {
-    is_shaded(tab, place_of(tab, F64(tilt), F64(bearing)) else panic("that spot faces away"))
-  })
-
+  shaded = spots.map(((tilt, bearing)) => is_shaded(tab, pixel_of(tab, F64(tilt), F64(bearing))))
   expect shaded.has(true) and shaded.has(false)
   for i, (tilt, bearing) in spots {
     type_spot(tab, tilt, bearing)
@@ -125,7 +124,7 @@ test "a tie has only circles about the untied axis, and the key lists just what'
     expect shows_near(tab, ".ground", 36.0, 0.0, blue) == has_a
     expect shows_near(tab, ".ground", 36.0, 90.0, green) == has_c
     expect shows_near(tab, ".ground", 40.0, 341.3, pink) == (has_a and has_c)
-    expect is_shaded(tab, place_of(tab, 30.0, 300.0) else panic("it's near")) == (has_a and has_c)
+    expect is_shaded(tab, pixel_of(tab, 30.0, 300.0)) == (has_a and has_c)
     expect shown(tab, ".key li")
       == "{key} | The path from the picked spot, which is ringed | The spin's path in this flight"
   }
@@ -144,18 +143,11 @@ test "the picked spot is ringed, and its path is marked" {
   }
 }
 
-fn click_at(tab: BrowserTab, x: F64, y: F64) {
-  tab.point_at(css(".still"), x, y)
-  tab.pointer_down()
-  tab.pointer_up()
-}
-
 // Drags from the middle of the ball, by enough to turn it this many radians.
 fn drag_by(tab: BrowserTab, across: F64, down: F64) {
-  width = tab.bounding_box(css(".still")).width
-  tab.point_at(css(".still"), width / 2.0, width / 2.0)
+  point_to(tab, :still, 0.0, 0.0)
   tab.pointer_down()
-  tab.point_at(css(".still"), width * (0.5 + 0.44 * across), width * (0.5 + 0.44 * down))
+  point_to(tab, :still, across, -down)
   tab.pointer_up()
 }
 
@@ -163,17 +155,17 @@ test "a click picks the spot under it, and one that misses the ball picks nothin
   set_time_limit(120s)
   tab = arrive()
   for (tilt, bearing) in [(30, 0), (60, 60), (25, 200), (30, 300), (80, 45)] {
-    (x, y) = place_of(tab, F64(tilt), F64(bearing)) else panic("that spot faces away")
-    click_at(tab, x, y)
+    (x, y) = place_of(F64(tilt), F64(bearing))
+    click_at(tab, :still, x, y)
     expect fields(tab) == "{tilt}, {bearing}"
   }
 
-  click_at(tab, 8.0, tab.bounding_box(css(".still")).height / 2.0)
+  click_at(tab, :still, -1.08, 0.0)
   tab.right_click(css(".still"))
   expect fields(tab) == "80, 45"
 
-  (x, y) = place_of(tab, 0.0, 0.0) else panic("B faces the viewer")
-  click_at(tab, x, y)
+  (x, y) = place_of(0.0, 0.0)
+  click_at(tab, :still, x, y)
   expect tab.value("Tilt") == "1"
 }
 
@@ -213,21 +205,20 @@ test "however the map is turned, a click on the shading picks a throw that flips
   set_time_limit(120s)
   tab = arrive()
   tab.click("Pause")
-  width = tab.bounding_box(css(".still")).width
+  places = [-0.82, -0.41, 0.0, 0.41, 0.82].flat_map(x => [0.45, 0.0, -0.45].map(y => (x, y)))
+  pixels = places.map(((x, y)) => pixel_at(tab, :still, x, y))
   for (across, down) in [(-1.0, 0.0), (0.0, 1.1), (1.0, 0.7), (0.9, -0.3), (0.3, 0.9)] {
     drag_by(tab, across, down)
     type_spot(tab, 90, 180)
     wait(200ms)
 
     // Only places that are plainly shaded or plainly clear are clicked, and not those on a line.
-    places =
-      [0.14, 0.32, 0.5, 0.68, 0.86].flat_map(x => [0.3, 0.5, 0.7].map(y => (x * width, y * width)))
-    colors = places.map(((x, y)) => tab.color_at(css(".ground"), x, y))
+    colors = pixels.map(((x, y)) => tab.color_at(css(".ground"), x, y))
     var tried = 0
     for i, color in colors {
       is_clear = color.r < 25 and color.g < 45 and color.b > color.r + 25
       if not is_clear and not (55 < color.r < 90 and color.g < 55) { continue }
-      click_at(tab, places[i].0, places[i].1)
+      click_at(tab, :still, places[i].0, places[i].1)
       if tab.is_visible("Too close to call") { continue }
       expect shown(tab, ".outlook").contains("never flips") == is_clear
       tried += 1
@@ -248,7 +239,7 @@ test "on a phone, a tap picks a spot, and a finger that slides or is canceled do
   (cabin, ball) = (tab.bounding_box(css(".stage")), tab.bounding_box(css(".still")))
   expect is_in_view(tab, ".still", 360, 740) and not ball.overlaps(cabin)
 
-  (x, y) = place_of(tab, 60.0, 60.0) else panic("that spot faces away")
+  (x, y) = pixel_of(tab, 60.0, 60.0)
   tab.finger_down(css(".still"), x, y)
   tab.cancel_touch()
   expect fields(tab) == "10, 90"

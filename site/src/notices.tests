@@ -1,8 +1,9 @@
 // Every notice fits in the window.
 import json
 import test_tabs { BrowserTab, css, wait }
+import ./rules/samples { forty_rods }
 import ./sharing { Copier }
-import ./visitor { arrive, click_each, is_in_view, shown }
+import ./visitor { arrive, click_each, is_in_view, is_inside, shown, under_a_pixel }
 
 type Refusal {}
 
@@ -12,12 +13,9 @@ Refusal is Copier {
 
 with test_tabs, Copier = Refusal {}
 
-const forty_rods =
-  "/?tool=3r3r3r3r3r3u3l3l3l3l3l3l3l3l3l3l3f3r3r3r3r3r3r3r3r3r3r3u3l3l3l3l3l3l3l3l3l3l3f3r3"
-
 test "a link that can't be copied is all in view, and so is the × that closes its notice" {
   set_time_limit(120s)
-  tab = arrive(each("/", forty_rods))
+  tab = arrive(each("/", "/?tool={forty_rods}"))
   for (width, height) in [(320, 568), (360, 740), (1400, 900)] {
     tab.resize(width, height)
     tab.click("Copy a link to this throw")
@@ -33,7 +31,7 @@ test "a link that can't be copied is all in view, and so is the × that closes i
 }
 
 // It has 40 rods and a bolt on every joint, and its throw has the most digits.
-const longest_link = "{forty_rods}&tilt=179&bearing=359&rpm=150&antenna=on"
+const longest_link = "/?tool={forty_rods}&tilt=179&bearing=359&rpm=150&antenna=on"
 
 // Closes the notices from the newest down. Each has to be whole by its turn, and those that are
 // waiting have to be in the window too, or within reach of a scroll.
@@ -46,7 +44,7 @@ fn expect_notices_to_fit(tab: BrowserTab, count: Int, width: Int, height: Int) {
       tab.scroll_by(css(".toasts"), 0.0, scroll)
       list = tab.bounding_box(css(".toasts"))
       notice = tab.bounding_box(css(".toast:{end}-child"))
-      expect notice.y > list.y - 1.0 and notice.y + notice.height < list.y + list.height + 1.0
+      expect is_inside(notice, list, slack: under_a_pixel)
     }
 
     tab.press_in(css(".toast:first-child .toast-dismiss"), "enter")

@@ -1,6 +1,6 @@
 // These tests read the canvases back.
 import test_tabs { BrowserTab, css, wait }
-import ./visitor { arrive, chalk, interval, on_ball, pink }
+import ./visitor { arrive, chalk, interval, on_ball, pink, radius_of }
 
 with test_tabs
 
@@ -27,8 +27,8 @@ test "the unstable axis swaps its solid end for its hollow one, while the arrow 
   for end in [pink, night, pink] {
     wait(200ms)
     around = [0.94, 0.955, 0.985, 1.0].flat_map(x => [0.18, 0.23].map(y => (x, y)))
-    expect around.count(((x, y)) => on_ball(tab, ".scene", x, y) == end) >= 2
-    expect on_ball(tab, ".scene", 1.121, 0.238) == chalk
+    expect around.count(((x, y)) => on_ball(tab, :cabin, x, y) == end) >= 2
+    expect on_ball(tab, :cabin, 1.121, 0.238) == chalk
     wait(interval - 200ms)
   }
 }
@@ -36,10 +36,10 @@ test "the unstable axis swaps its solid end for its hollow one, while the arrow 
 // The near end of B is at (-0.522, -0.417), and the spin's glow shows 12 pixels from its middle.
 test "on the still ball, the spin leaves the near end of B and comes back" {
   tab = arrive()
-  radius = 0.44 * tab.bounding_box(css(".still")).width
+  radius = radius_of(tab, :still)
   for is_there in [true, false, true] {
     wait(200ms)
-    (red, _, blue) = on_ball(tab, ".still", -0.522 - 12.0 / radius, -0.417)
+    (red, _, blue) = on_ball(tab, :still, -0.522 - 12.0 / radius, -0.417)
     expect (red > blue + 40) == is_there
     wait(interval - 200ms)
   }
@@ -50,7 +50,7 @@ test "the spin leaves a yellow path on the ball, which a new throw wipes" {
   tab = arrive()
   wait(interval * 2)
   for is_traced in [true, false] {
-    colors = [-0.232, -0.222, -0.212].map(x => on_ball(tab, ".still", x, 0.379))
+    colors = [-0.232, -0.222, -0.212].map(x => on_ball(tab, :still, x, 0.379))
     expect colors.any(((red, _, blue)) => red > blue + 20) == is_traced
     tab.click("Spin about C")
     wait(400ms)
@@ -66,7 +66,7 @@ test "the antenna is drawn only while it's on" {
 
     // The tool is one bare joint, so the antenna has to cross a ring around the center.
     angles = List.filled_by(180, step => (F64(step) * 2.0).to_radians())
-    ring = angles.map(angle => on_ball(tab, ".scene", 0.3 * angle.cos(), 0.3 * angle.sin()))
+    ring = angles.map(angle => on_ball(tab, :cabin, 0.3 * angle.cos(), 0.3 * angle.sin()))
     expect ring.any(((red, green, blue)) => red > 230 and green < 190 and blue < 130) == is_on
   }
 }

@@ -79,7 +79,7 @@ test "a skip isn't a throw or a touch" {
 
   // C's solid end is at (0.93, -0.1) on the still ball, and the light glows around it.
   wait(400ms)
-  (red, _, blue) = on_ball(tab, ".still", 0.93, -0.02)
+  (red, _, blue) = on_ball(tab, :still, 0.93, -0.02)
   expect red > blue + 40
   tab.type("Speed", "140")
   expect says(tab) == "Losing energy" and shown(tab, ".momentum") == "60.32 g·m²/s"

@@ -1,5 +1,5 @@
 // What the page tests share.
-import test_tabs { BrowserTab, css, open_tab }
+import test_tabs { BoundingBox, BrowserTab, css, open_tab }
 
 // By the textbook's formula, the first throw leaves the T-handle fully reversed this often.
 pub const interval = 3452ms
@@ -52,20 +52,58 @@ pub fn delete_kept(tab: BrowserTab, number: Int) {
   tab.click("Close")
 }
 
-// The color at a point that's measured from a ball's center, in radii, with y going up.
-pub fn on_ball(tab: BrowserTab, canvas: Str, x: F64, y: F64) -> (Int, Int, Int) {
-  box = tab.bounding_box(css(canvas))
-  radius = min(box.width, box.height) * (if canvas == ".scene" { 0.37 } else { 0.44 })
-  color = tab.color_at(css(canvas), box.width / 2.0 + x * radius, box.height / 2.0 - y * radius)
+// `share` is a ball's radius over its canvas's shorter side.
+pub table Ball | canvas: Str | share: F64 {
+  cabin        | ".scene"    | 0.37
+  still        | ".still"    | 0.44
+}
+
+pub fn radius_of(tab: BrowserTab, ball: Ball) -> F64 {
+  box = tab.bounding_box(css(ball.canvas))
+  ball.share * min(box.width, box.height)
+}
+
+// Here and below, a place is measured from the ball's center, in radii, with y going up.
+pub fn pixel_at(tab: BrowserTab, ball: Ball, x: F64, y: F64) -> (F64, F64) {
+  box = tab.bounding_box(css(ball.canvas))
+  radius = ball.share * min(box.width, box.height)
+  (box.width / 2.0 + x * radius, box.height / 2.0 - y * radius)
+}
+
+pub fn on_ball(tab: BrowserTab, ball: Ball, x: F64, y: F64) -> (Int, Int, Int) {
+  (across, down) = pixel_at(tab, ball, x, y)
+  color = tab.color_at(css(ball.canvas), across, down)
   (color.r, color.g, color.b)
 }
 
-// Whether all of an element is inside a window of this size.
+pub fn point_to(tab: BrowserTab, ball: Ball, x: F64, y: F64) {
+  (across, down) = pixel_at(tab, ball, x, y)
+  tab.point_at(css(ball.canvas), across, down)
+}
+
+pub fn click_at(tab: BrowserTab, ball: Ball, x: F64, y: F64) {
+  point_to(tab, ball, x, y)
+  tab.pointer_down()
+  tab.pointer_up()
+}
+
+// A scroll goes by whole pixels, so it may leave this much of a box hidden.
+pub const under_a_pixel = 0.99
+
+// `slack` is how far it may stick out, in pixels.
+pub fn is_inside(inner: BoundingBox, outer: BoundingBox, slack: F64 = 0.0) -> Bool {
+  inner.x >= outer.x - slack
+    and inner.x + inner.width <= outer.x + outer.width + slack
+    and inner.y >= outer.y - slack
+    and inner.y + inner.height <= outer.y + outer.height + slack
+}
+
+pub fn window_of(width: Int, height: Int) -> BoundingBox {
+  BoundingBox { x: 0.0, y: 0.0, width: F64(width), height: F64(height) }
+}
+
 pub fn is_in_view(tab: BrowserTab, selector: Str, width: Int, height: Int) -> Bool {
-  box = tab.bounding_box(css(selector))
-  min(box.x, box.y) > -1.0
-    and box.x + box.width < F64(width + 1)
-    and box.y + box.height < F64(height + 1)
+  is_inside(tab.bounding_box(css(selector)), window_of(width, height), slack: under_a_pixel)
 }
 
 pub fn type_spot(tab: BrowserTab, tilt: Int, bearing: Int) {

@@ -1,5 +1,8 @@
-import test_tabs { BrowserTab, css, wait }
-import ./visitor { arrive, click_each, flip_count, interval, listed, rods_and_mass, says, shown }
+import test_tabs { BrowserTab, wait }
+import ./rules/samples { forty_rods }
+import ./visitor {
+  arrive, click_at, click_each, flip_count, interval, listed, point_to, rods_and_mass, says, shown,
+}
 
 with test_tabs
 
@@ -7,19 +10,6 @@ fn empty_bench() -> BrowserTab {
   tab = arrive()
   click_each(tab, ["Build your own", "Start over"])
   tab
-}
-
-// Points at a place that's measured from the cabin's center, in radii of the ball, with y going up.
-fn point(tab: BrowserTab, x: F64, y: F64) {
-  box = tab.bounding_box(css(".scene"))
-  radius = 0.37 * box.height
-  tab.point_at(css(".scene"), box.width / 2.0 + x * radius, box.height / 2.0 - y * radius)
-}
-
-fn click_at(tab: BrowserTab, x: F64, y: F64) {
-  point(tab, x, y)
-  tab.pointer_down()
-  tab.pointer_up()
 }
 
 test "a T-handle that's built by hand flips like the ready-made one" {
@@ -44,22 +34,22 @@ test "a rod can't double back or leave the grid" {
 
 test "a click on a plus adds a rod, and a click on a joint selects it" {
   tab = empty_bench()
-  click_at(tab, 0.0, 0.4)
+  click_at(tab, :cabin, 0.0, 0.4)
   expect shown(tab, ".rods") == "1 of 40 used" and tab.is_disabled("Down")
-  click_at(tab, 0.0, -0.28)
+  click_at(tab, :cabin, 0.0, -0.28)
   expect tab.is_disabled("Up") and tab.is_disabled("Cut off")
-  click_at(tab, 1.0, 1.0)
+  click_at(tab, :cabin, 1.0, 1.0)
   expect shown(tab, ".rods") == "1 of 40 used"
 }
 
 test "a flick only turns a tool that's being built, and the buttons follow the view" {
   tab = empty_bench()
   tab.click("Right")
-  point(tab, -1.4, 0.0)
+  point_to(tab, :cabin, -1.4, 0.0)
   tab.pointer_down()
   for x in [-0.5, 0.5, 1.74] {
     wait(20ms)
-    point(tab, x, 0.0)
+    point_to(tab, :cabin, x, 0.0)
   }
 
   tab.pointer_up()
@@ -104,8 +94,7 @@ test "choosing the tool that's already shown leaves what can be redone" {
 
 test "the largest tool flies, and takes no more rods" {
   set_time_limit(120s)
-  rows = "u3" + "l3".repeat(10) + "f3" + "r3".repeat(10) + "u3" + "l3".repeat(10)
-  tab = arrive("/?tool=3r3r3r3r3r3{rows}f3r3")
+  tab = arrive("/?tool={forty_rods}")
   wait(2s)
   expect says(tab) == "Flipping by itself"
   tab.click("Build your own")

@@ -1,6 +1,6 @@
 import ./presets { Preset }
 import ./ranking { Role }
-import ./samples { Addition, lump, momentum_of_parts, spelled }
+import ./samples { Addition, heaviest, lump, momentum_of_parts, spelled }
 import ./tool { Tool }
 
 fn axes_for(spelling: Str) -> Axes { Axes.of(Inertia.of(spelled(spelling))) }
@@ -32,9 +32,7 @@ expect roles("r3lu3df3") == [:tied, :tied, :stable]
 expect roles("ru3dluf3bdfr3lbl3rd3ub3") == [:stable, :tied, :tied]
 
 test "the heaviest and widest tools don't overflow" {
-  corner = "r3u3f3".repeat(5) + "l3".repeat(5) + "rrrrr" + "bdl".repeat(5)
-  opposite = "l3d3b3".repeat(5) + "u3".repeat(5)
-  expect roles("3{corner}{opposite}") == [:stable, :unstable, :stable]
+  expect roles(heaviest) == [:stable, :unstable, :stable]
 }
 
 fn expect_true_axes(built: Tool) {

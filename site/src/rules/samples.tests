@@ -25,6 +25,14 @@ pub fn spelled(spelling: Str) -> Tool {
   recipe.build(spelling) else panic("the recipe was refused")
 }
 
+// Three rows, with the largest bolt on every joint.
+pub const forty_rods =
+  "3r3r3r3r3r3u3l3l3l3l3l3l3l3l3l3l3f3r3r3r3r3r3r3r3r3r3r3u3l3l3l3l3l3l3l3l3l3l3f3r3"
+
+// It reaches from one corner of the grid to the opposite one.
+pub const heaviest = "3{"r3u3f3".repeat(5)}{"l3".repeat(5)}rrrrr{"bdl".repeat(5)}"
+  + "{"l3d3b3".repeat(5)}{"u3".repeat(5)}"
+
 // B and C differ by four parts in a trillion, and by eight.
 pub const near_tie_of_36 = "3l1ll2l3d1d1uurf2l2u1fd3ubdrbb2l2u1bd3ufdrfrrrr2dr3r2f3bb3fr1u2ru2ll2u2uuddl2rdrrdldlduu1l3rdllduul"
 
