@@ -1,7 +1,6 @@
 import ./geometry { degrees_between }
-import ./model { Model }
 import ./presets { Preset }
-import ./samples { NearTie, degrees_off, spelled }
+import ./samples { NearTie, axes_of, degrees_off, spelled }
 
 // How many loops stay on the side of each end: A's solid one, its hollow one, and then C's two.
 fn loops_around_ends(axes: Axes) -> List<Int> {
@@ -16,8 +15,8 @@ test "a tool with no tie has loops, dividing lines and shading, however nearly i
 ) {
   for axes in [
     near_tie.axes(),
-    Model.of(spelled("b3r3d")).axes,
-    Model.of(Preset.handle.build()).axes,
+    axes_of(spelled("b3r3d")),
+    axes_of(Preset.handle.build()),
   ] {
     atlas = Atlas.of(axes)
     expect loops_around_ends(axes) == [4, 4, 4, 4]
@@ -34,7 +33,7 @@ test "a two-way tie has only circles about the untied axis, and a three-way tie 
     (Preset.satellite, [4, 4, 0, 0]),
     (Preset.jack, [0, 0, 0, 0]),
   )
-  axes = Model.of(preset.build()).axes
+  axes = axes_of(preset.build())
   atlas = Atlas.of(axes)
   expect loops_around_ends(axes) == counts and atlas.loops.size == counts.sum()
   expect atlas.dividers.is_empty() and atlas.shading_edges.is_empty()
@@ -45,7 +44,7 @@ test "a two-way tie has only circles about the untied axis, and a three-way tie 
 }
 
 test "the T-handle's dividing lines cross tilt 90 at bearing 18.7, and at its mirror images" {
-  axes = Model.of(Preset.handle.build()).axes
+  axes = axes_of(Preset.handle.build())
   angle = each(18.7, 161.3, 198.7, 341.3).to_radians()
   crossing = axes.least.scale(angle.cos()) + axes.most.scale(angle.sin())
   expect Atlas.of(axes).dividers.count(divider => degrees_off(divider.points(), crossing) < 0.05)

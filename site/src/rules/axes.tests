@@ -1,12 +1,10 @@
 import ./presets { Preset }
 import ./ranking { Role }
-import ./samples { Addition, heaviest, lump, momentum_of_parts, spelled }
+import ./samples { Addition, axes_of, heaviest, lump, momentum_of_parts, spelled }
 import ./tool { Tool }
 
-fn axes_for(spelling: Str) -> Axes { Axes.of(Inertia.of(spelled(spelling))) }
-
 fn roles(spelling: Str) -> List<Role> {
-  Rank.all.map(rank => axes_for(spelling).resistances.role(rank))
+  Rank.all.map(rank => axes_of(spelled(spelling)).resistances.role(rank))
 }
 
 test "the T-handle has the resistances that were worked out by hand" {
@@ -14,7 +12,7 @@ test "the T-handle has the resistances that were worked out by hand" {
   // The stem has 36,450, and its 2,160 g·cm moves the center of the whole 395 g. The last two terms
   // are the bolts' and the rods' own resistances.
   shift = 2160.0 * 2160.0 / 395.0
-  found = axes_for(Preset.handle.spelling)
+  found = axes_of(Preset.handle.build())
   expect found.resistances.least.is_near(36450.0 - shift + 251.0 + 94.0, 1e-6)
   expect found.resistances.middle.is_near(30960.0 + 251.0 + 123.0, 1e-6)
   expect found.resistances.most.is_near(67410.0 - shift + 251.0 + 210.0, 1e-6)
@@ -36,7 +34,7 @@ test "the heaviest and widest tools don't overflow" {
 }
 
 fn expect_true_axes(built: Tool) {
-  found = Axes.of(Inertia.of(built))
+  found = axes_of(built)
   expect found.least.dot(found.middle).abs() < 1e-12
   expect found.least.cross(found.middle).dot(found.most).is_near(1.0, 1e-12)
   for rank in Rank.all {

@@ -1,13 +1,12 @@
 import ./geometry { Vector, no_turn, vector }
 import ./map_spot { MapSpot }
-import ./model { Model }
 import ./presets { Preset }
 import ./ranking { Rank }
-import ./samples { Addition, NearTie, lump, near_tie_of_28, near_tie_of_36, spelled }
+import ./samples { Addition, NearTie, axes_of, lump, near_tie_of_28, near_tie_of_36, spelled }
 import ./throws
 import ./tool { Tool }
 
-const crank = Model.of(Preset.crank.build()).axes
+const crank = axes_of(Preset.crank.build())
 
 fn expect_word_to_hold(spin: Vector) {
   var motion = throws.flicked(crank, no_turn, spin.normalize_or_zero().scale(15.0))
@@ -59,7 +58,7 @@ test "a swing that only grazes 45° is said to be on the brink throughout" {
 
 // The word for a flick, and whether any axis goes from one end to the other.
 fn watch_every_axis(built: Tool, spin: Vector) -> (Behavior, Bool) {
-  var motion = throws.flicked(Model.of(built).axes, no_turn, spin.scale(100.0))
+  var motion = throws.flicked(axes_of(built), no_turn, spin.scale(100.0))
   word = Behavior.of(motion)
   var ends = Set<(Rank, Bool)>()
   while motion.seconds < 10.0 {
@@ -121,7 +120,7 @@ test "by plain waiting, a very near tie settles in time and stays settled" {
     (near_tie_of_28, 10, 600.0, 60.0),
     ("dd1d2d3d3ufbuuuuuu1u2u3u3dlrdddd", 85, 8022.0, 60.0),
   )
-  axes = Model.of(spelled(spelling)).axes
+  axes = axes_of(spelled(spelling))
   var motion = throws.from_spot(axes, MapSpot { tilt: 90, bearing: 0 }, rpm)
   motion.set_antenna(true)
   while Behavior.of(motion) != :settled {

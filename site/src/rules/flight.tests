@@ -2,15 +2,14 @@ import math { pi, tau }
 import ./behavior { Behavior }
 import ./forecast
 import ./geometry { degrees_between, no_turn, vector }
-import ./inertia { Inertia }
 import ./map_spot { MapSpot }
 import ./presets { Preset }
 import ./ranking { Resistances }
-import ./samples { Addition, NearTie, lump, momentum_of_parts, spelled }
+import ./samples { Addition, NearTie, axes_of, lump, momentum_of_parts, spelled }
 import ./throws { Miss, Throw }
 import ./tool { Tool }
 
-fn thrown(built: Tool, throw: Throw) -> Flight { throws.aimed(Axes.of(Inertia.of(built)), throw) }
+fn thrown(built: Tool, throw: Throw) -> Flight { throws.aimed(axes_of(built), throw) }
 
 fn fly(edit flight: Flight, seconds: Int) {
   for _ in 0..seconds * 480 { flight.step() }
@@ -75,7 +74,7 @@ test "any flick of any tool keeps its momentum, and counts the reversals that a 
 ) {
   set_time_limit(120s)
   built = lump(additions)
-  axes = Axes.of(Inertia.of(built))
+  axes = axes_of(built)
   start =
     throws.flicked(axes, turn_by(vector(0.3, 1.0, -0.5)), vector(F64(x), F64(y), F64(z) + 0.5))
   var flight = copy start, ends = List<Bool>()
@@ -102,13 +101,13 @@ test "a spin about a stable axis never flips, even if it's badly aimed" {
 }
 
 test "a tool at rest stays as it is" {
-  var flight = throws.at_rest(Axes.of(Inertia.of(Preset.crank.build())), no_turn)
+  var flight = throws.at_rest(axes_of(Preset.crank.build()), no_turn)
   fly(edit flight, 1)
   expect flight.attitude == no_turn and flight.energy() == 0.0
 }
 
 test "a flick gives the spin that was asked for, up to the top speed" {
-  axes = Axes.of(Inertia.of(Preset.crank.build()))
+  axes = axes_of(Preset.crank.build())
   attitude = turn_by(vector(0.3, 1.0, -0.5))
   (asked, given) = each((4.0, 4.0), (900.0, 2.5 * tau))
   flight = throws.flicked(axes, attitude, vector(0.0, asked, 0.0))
@@ -203,7 +202,7 @@ test "any throw of any tool settles within thirty turns of its final twirl" (
 test "so does any flick" (additions: List<Addition>, x: i8, y: i8, z: i8) {
   set_time_limit(120s)
   spin = vector(F64(x), F64(y), F64(z) + 0.5).scale(100.0)
-  expect_to_settle(throws.flicked(Axes.of(Inertia.of(lump(additions))), no_turn, spin))
+  expect_to_settle(throws.flicked(axes_of(lump(additions)), no_turn, spin))
 }
 
 test "so does the slowest throw" {
@@ -258,13 +257,13 @@ test "so does a spin that's nearly flat already, whatever is left of it about A"
 }
 
 test "so does a perfect spin about any axis" {
-  axes = Axes.of(Inertia.of(Preset.handle.build()))
+  axes = axes_of(Preset.handle.build())
   expect_to_settle(throws.flicked(axes, no_turn, axes.direction(each(Rank.all)).scale(9.0)))
 }
 
 test "so does a throw from any spot on the map" (additions: List<Addition>, spot: MapSpot) {
   set_time_limit(120s)
-  expect_to_settle(throws.from_spot(Axes.of(Inertia.of(lump(additions))), spot, 150))
+  expect_to_settle(throws.from_spot(axes_of(lump(additions)), spot, 150))
 }
 
 // Rounding alone decides which way these tip.
@@ -272,7 +271,7 @@ test "so does a throw from the very end of A, or from beside B, even with a tie"
   set_time_limit(120s)
   (tilt, bearing) = each((90, 0), (90, 180), (1, 0), (179, 90), (45, 0))
   built = each(Preset.all.map(preset => preset.build()) + [spelled("b3r3d")])
-  expect_to_settle(throws.from_spot(Axes.of(Inertia.of(built)), MapSpot { tilt, bearing }, 150))
+  expect_to_settle(throws.from_spot(axes_of(built), MapSpot { tilt, bearing }, 150))
 }
 
 // This one's lean dips under 1° and swells again, before it's under for good.

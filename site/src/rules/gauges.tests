@@ -1,6 +1,5 @@
 import ./geometry { no_turn, vector }
-import ./model { Model }
-import ./samples { Addition, lump }
+import ./samples { Addition, axes_of, lump }
 import ./throws
 
 // What a reading says, in kilograms, meters and seconds. A g·cm² is 1e-7 kg·m².
@@ -24,7 +23,7 @@ test "any tool's gauges are true and short, at any speed" (
   slowness: u8,
 ) {
   speed = 16.0 / 10.0.pow(F64(slowness) / 85.0)
-  motion = throws.flicked(Model.of(lump(additions)).axes, no_turn, vector(0.0, speed, 0.0))
+  motion = throws.flicked(axes_of(lump(additions)), no_turn, vector(0.0, speed, 0.0))
   expect (in_si(momentum(motion)) / motion.momentum.length()).is_near(1e-7, 0.0005e-7)
   expect (in_si(energy(motion)) / motion.energy()).is_near(1e-7, 0.005e-7)
   expect momentum(motion).figure.size <= 7 and energy(motion).figure.size <= 5

@@ -1,9 +1,9 @@
-import ./model { Model }
 import ./presets { Preset }
+import ./samples { axes_of }
 import ./throws { Throw }
 
 fn logged(throw: Throw, seconds: F64) -> Logbook {
-  var motion = throws.aimed(Model.of(Preset.handle.build()).axes, throw), book = Logbook()
+  var motion = throws.aimed(axes_of(Preset.handle.build()), throw), book = Logbook()
   while motion.seconds < seconds {
     motion.step()
     book.note(motion)

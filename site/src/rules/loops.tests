@@ -1,7 +1,6 @@
 import ./geometry { degrees_between }
-import ./model { Model }
 import ./presets { Preset }
-import ./samples { Addition, NearTie, degrees_off, lump }
+import ./samples { Addition, NearTie, axes_of, degrees_off, lump }
 
 // Twice the energy over the momentum squared, which is the same all along a path.
 fn ease_of(axes: Axes, spin: Vector) -> F64 {
@@ -22,13 +21,13 @@ test "a spot's path is closed, goes through it and keeps its energy" (
   near_tie: NearTie,
   spot: MapSpot,
 ) {
-  expect_closed_path_through(Model.of(lump(additions)).axes, spot)
+  expect_closed_path_through(axes_of(lump(additions)), spot)
   expect_closed_path_through(near_tie.axes(), spot)
 }
 
 test "a spin at the very end of an axis stays there" {
   (axes, spot) =
-    (Model.of(each(Preset.all).build()).axes, MapSpot { tilt: 90, bearing: each(0, 90, 180, 270) })
+    (axes_of(each(Preset.all).build()), MapSpot { tilt: 90, bearing: each(0, 90, 180, 270) })
   expect path_from(axes, spot).all(spin => (spin - spot.direction(axes)).length() < 1e-6)
 }
 
@@ -40,5 +39,5 @@ test "so does one between tied axes" {
     (Preset.satellite, 270),
     (Preset.jack, 33),
   )
-  expect path_from(Model.of(preset.build()).axes, MapSpot { tilt: 10, bearing }).size == 1
+  expect path_from(axes_of(preset.build()), MapSpot { tilt: 10, bearing }).size == 1
 }

@@ -1,8 +1,7 @@
-import ./model { Model }
 import ./presets { Preset }
-import ./samples { Addition, lump }
+import ./samples { Addition, axes_of, lump }
 
-const crank = Model.of(Preset.crank.build()).axes
+const crank = axes_of(Preset.crank.build())
 
 test "tilt is from B's solid end, and bearing is 0 toward A's and 90 toward C's" {
   (tilt, bearing, toward, degrees) = each(
@@ -18,7 +17,7 @@ test "tilt is from B's solid end, and bearing is 0 toward A's and 90 toward C's"
 }
 
 test "a spot is the nearest one to its own direction" (additions: List<Addition>, spot: MapSpot) {
-  axes = Model.of(lump(additions)).axes
+  axes = axes_of(lump(additions))
   expect MapSpot.nearest(axes, spot.direction(axes)) == spot
 }
 

@@ -1,8 +1,7 @@
-import ./model { Model }
 import ./presets { Preset }
-import ./samples { Addition, NearTie, degrees_off, lump, spelled }
+import ./samples { Addition, NearTie, axes_of, degrees_off, lump, spelled }
 
-const handle = Model.of(Preset.handle.build()).axes
+const handle = axes_of(Preset.handle.build())
 
 fn said(axes: Axes, tilt: Int, bearing: Int, rpm: Rpm = 70) -> Text {
   Outlook.of(axes, MapSpot { tilt, bearing }, rpm).sentence(false)
@@ -73,7 +72,7 @@ test "flips are counted on time, and B's first lining up from sideways isn't one
 }
 
 test "a tool that only nearly ties flips, slowly" {
-  axes = Model.of(spelled("b3r3d")).axes
+  axes = axes_of(spelled("b3r3d"))
   expect said(axes, 10, 80) == "Circles A, and flips every 14.09 s"
   expect said(axes, 10, 90) == "Circles C, and flips every 26.31 s"
   expect_borne_out(axes, MapSpot { tilt: 10, bearing: each(80, 90) }, 70, patience: 100.0)
@@ -81,7 +80,7 @@ test "a tool that only nearly ties flips, slowly" {
 
 test "every spot of a tool with a tie says so, and keeps to its path" (spot: MapSpot, rpm: Rpm) {
   for preset in [Preset.wheel, Preset.satellite, Preset.jack] {
-    axes = Model.of(preset.build()).axes
+    axes = axes_of(preset.build())
     expect said(axes, spot.tilt, spot.bearing) == "Counts no flips, since it has a tie"
     expect_borne_out(axes, spot, rpm)
   }
@@ -103,7 +102,7 @@ test "what the map says is what happens, for any throw of any tool" (
   rpm: Rpm,
 ) {
   set_time_limit(120s)
-  expect_borne_out(Model.of(lump(additions)).axes, spot, rpm)
+  expect_borne_out(axes_of(lump(additions)), spot, rpm)
   expect_borne_out(near_tie.axes(), spot, rpm)
 }
 
@@ -114,7 +113,7 @@ test "so it is beside every border that a circle of one tilt crosses" (
   start: MapSpot,
 ) {
   set_time_limit(120s)
-  for axes in [Model.of(lump(additions)).axes, near_tie.axes()] {
+  for axes in [axes_of(lump(additions)), near_tie.axes()] {
     if not axes.resistances.has_unstable_axis() { continue }
     for bearing in 0..=90 {
       spot = MapSpot { ..start, bearing }
@@ -137,8 +136,7 @@ fn textbook_region(axes: Axes, tilt: Int, bearing: Int) -> (Bool, Bool) {
 
 test "few spots are too close to call, and each is within a degree of a border" {
   set_time_limit(120s)
-  axes =
-    Model.of(spelled(each(Preset.handle.spelling, Preset.crank.spelling, "b3r3d", "uuuuur"))).axes
+  axes = axes_of(spelled(each(Preset.handle.spelling, Preset.crank.spelling, "b3r3d", "uuuuur")))
   var uncalled = 0
   for tilt in 1..=179 {
     for bearing in 0..=359 {
@@ -160,7 +158,7 @@ test "a delicate spot always has a border beside it" (
   start: MapSpot,
 ) {
   set_time_limit(120s)
-  for axes in [Model.of(lump(additions)).axes, near_tie.axes()] {
+  for axes in [axes_of(lump(additions)), near_tie.axes()] {
     if not axes.resistances.has_unstable_axis() { continue }
     for degrees in 0..=90 {
       for spot in [MapSpot { ..start, bearing: degrees }, MapSpot { ..start, tilt: degrees + 1 }] {

@@ -3,6 +3,7 @@ import ./axes { Axes }
 import ./geometry { Vector }
 import ./grid { Direction }
 import ./inertia { Inertia }
+import ./model { Model }
 import ./ranking { Resistances }
 import ./recipe
 import ./tool { Bolt, Tool }
@@ -24,6 +25,8 @@ pub fn lump(additions: [Addition]) -> Tool {
 pub fn spelled(spelling: Str) -> Tool {
   recipe.build(spelling) else panic("the recipe was refused")
 }
+
+pub fn axes_of(built: Tool) -> Axes { Model.of(built).axes }
 
 // Three rows, with the largest bolt on every joint.
 pub const forty_rods =
@@ -72,7 +75,7 @@ pub fn NearTie.axes(self, digits: F64 = 9.0) -> Axes {
     Resistances { least, middle: 1.0 - min(gap, least), most: 1.0 }
   }
 
-  Axes { ..Axes.of(Inertia.of(spelled("1ld2urruf3"))), resistances }
+  Axes { ..axes_of(spelled("1ld2urruf3")), resistances }
 }
 
 // How far a unit vector is from the nearest of a path's straight pieces, in degrees.

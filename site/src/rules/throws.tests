@@ -1,7 +1,6 @@
 import ./geometry { degrees_between }
-import ./model { Model }
 import ./presets { Preset }
-import ./samples { Addition, lump, spelled }
+import ./samples { Addition, axes_of, lump, spelled }
 import ./tool { Tool }
 
 // How far the spin and the momentum are from the axis that was thrown about, in degrees.
@@ -11,7 +10,7 @@ fn misses(motion: Flight, rank: Rank) -> (F64, F64) {
 }
 
 fn expect_true_aim(built: Tool, throw: Throw) {
-  motion = aimed(Model.of(built).axes, throw)
+  motion = aimed(axes_of(built), throw)
   (spin, momentum) = misses(motion, throw.rank)
   expect max(spin, momentum).is_near(F64(throw.miss), 1e-6)
   expect (motion.own_spin().length() * 60.0 / tau).is_near(F64(throw.rpm), 1e-6)
@@ -35,7 +34,7 @@ test "a throw about a stable axis never strays further than it missed by" (
   throw: Throw,
 ) {
   set_time_limit(120s)
-  axes = Model.of(lump(additions)).axes
+  axes = axes_of(lump(additions))
   for rank in Rank.all.filter(rank => axes.resistances.role(rank) == :stable) {
     var motion = aimed(axes, Throw { ..throw, rank })
     while motion.seconds < 2.0 {
@@ -48,7 +47,7 @@ test "a throw about a stable axis never strays further than it missed by" (
 
 test "a throw about an unstable axis turns it right around" {
   built = each(Preset.wing_nut.build(), spelled("uuuuur"), spelled("3ruf3"), spelled("r3lu3df2"))
-  var motion = aimed(Model.of(built).axes, Throw { rpm: 150, miss: each(1, 30) })
+  var motion = aimed(axes_of(built), Throw { rpm: 150, miss: each(1, 30) })
   while motion.flips.count == 0 and motion.seconds < 60.0 { motion.step() }
   expect motion.flips.count == 1 and misses(motion, :middle).1 > 135.0
 }
@@ -58,7 +57,7 @@ test "any tool spins exactly along the spot that it's thrown from, at the speed 
   spot: MapSpot,
   rpm: Rpm,
 ) {
-  axes = Model.of(lump(additions)).axes
+  axes = axes_of(lump(additions))
   spin = from_spot(axes, spot, rpm).own_spin()
   expect degrees_between(spin, spot.direction(axes)) < 1e-6
   expect (spin.length() * 60.0 / tau).is_near(F64(rpm), 1e-6)
