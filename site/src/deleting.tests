@@ -1,7 +1,8 @@
 // Deleting a kept tool, and putting it back.
 import test_tabs { BrowserTab, css, wait }
 import ./visitor {
-  arrive, click_each, delete_kept, interval, listed, rods_and_mass, says, shown, with_three_tools,
+  arrive, click_each, delete_kept, interval, listed, rods_and_mass, says, shown, with_kept,
+  with_three_tools,
 }
 
 with test_tabs
@@ -114,9 +115,7 @@ test "a tool that's been put back is the same one, so a change replaces it" {
 
 test "several tools go back to their places in either order, though another was kept meanwhile" {
   set_time_limit(120s)
-  tab = arrive()
-  tab.store(:unsent, "my-tools", `{"recipes":["","1","2","3"]}`)
-  tab.reload()
+  tab = with_kept(["", "1", "2", "3"])
   delete_kept(tab, 2)
   delete_kept(tab, 2)
   click_each(tab, ["Build your own", "50 g"])

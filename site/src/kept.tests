@@ -1,8 +1,7 @@
 // The list of kept tools.
-import json
 import test_tabs { BrowserTab, css, wait }
 import ./rules/recipe
-import ./visitor { arrive, is_inside, listed, rods_and_mass, window_of, with_three_tools }
+import ./visitor { is_inside, listed, rods_and_mass, window_of, with_kept, with_three_tools }
 
 with test_tabs
 
@@ -58,16 +57,9 @@ fn fifty_recipes() -> List<Text> {
   shapes + bolts + open_sides + ["l", "r", "f", "b"].map(way => "uuuuudddddddddd{way}")
 }
 
-fn with_fifty_tools() -> BrowserTab {
-  tab = arrive()
-  tab.store(:unsent, "my-tools", "\{\"recipes\":{json.encode(fifty_recipes())}}")
-  tab.reload()
-  tab
-}
-
 test "no two different tools look alike, whether they differ by shape, by bolts or by one rod" {
   set_time_limit(120s)
-  tab = with_fifty_tools()
+  tab = with_kept(fifty_recipes())
   tab.click("Kept tools")
   looks = List.filled_by(tab.count(css(".kept li")), i => look_of(tab, i + 1))
   expect Set.of(looks).size == looks.size and looks.size == 50
@@ -75,7 +67,7 @@ test "no two different tools look alike, whether they differ by shape, by bolts 
 
 test "no picture is cut off" {
   set_time_limit(120s)
-  tab = with_fifty_tools()
+  tab = with_kept(fifty_recipes())
   tab.click("Kept tools")
   frames = tab.bounding_boxes(css(".thumbnail"))
   for i, frame in frames {
@@ -87,7 +79,7 @@ test "no picture is cut off" {
 test "a keyboard reaches each of fifty tools, and shows it, in a window of any size" {
   set_time_limit(5m)
   (width, height) = each((1400, 900), (360, 740), (740, 360))
-  tab = with_fifty_tools()
+  tab = with_kept(fifty_recipes())
   tab.resize(width, height)
   tab.press_in("Kept tools", "enter")
   list = tab.bounding_box(css(".kept"))
@@ -110,7 +102,7 @@ test "a keyboard reaches each of fifty tools, and shows it, in a window of any s
 
 test "a finger scrolls to the last of fifty tools on a phone" {
   set_time_limit(120s)
-  tab = with_fifty_tools()
+  tab = with_kept(fifty_recipes())
   tab.resize(360, 740)
   tab.tap("Kept tools")
   panel = css(".kept")
@@ -127,7 +119,7 @@ test "a finger scrolls to the last of fifty tools on a phone" {
 
 test "on a phone, the notices of many deletions hide none of the list" {
   set_time_limit(120s)
-  tab = with_fifty_tools()
+  tab = with_kept(fifty_recipes())
   tab.resize(360, 740)
   tab.tap("Kept tools")
   for _ in 0..6 {

@@ -1,9 +1,8 @@
 // Every notice fits in the window.
-import json
 import test_tabs { BrowserTab, css, wait }
 import ./rules/samples { forty_rods }
 import ./sharing { Copier }
-import ./visitor { arrive, click_each, is_in_view, is_inside, shown, under_a_pixel }
+import ./visitor { arrive, click_each, is_in_view, is_inside, shown, under_a_pixel, with_kept }
 
 type Refusal {}
 
@@ -54,9 +53,8 @@ fn expect_notices_to_fit(tab: BrowserTab, count: Int, width: Int, height: Int) {
 // The smallest window, and a wide one that's no taller. Its list has more tools than it can show.
 fn small_window() -> (BrowserTab, Int, Int) {
   (width, height) = each((320, 568), (1400, 568))
-  tab = arrive()
+  tab = with_kept(List.filled(12, "u3d"))
   tab.resize(width, height)
-  tab.store(:unsent, "my-tools", "\{\"recipes\":{json.encode(List.filled(12, "u3d"))}}")
   tab.visit(longest_link)
   (tab, width, height)
 }

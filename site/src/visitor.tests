@@ -1,5 +1,7 @@
 // What the page tests share.
+import json
 import test_tabs { BoundingBox, BrowserTab, css, open_tab }
+import ./rules/rack { Rack }
 
 // By the textbook's formula, the first throw leaves the T-handle fully reversed this often.
 pub const interval = 3452ms
@@ -33,6 +35,14 @@ pub fn with_three_tools() -> BrowserTab {
   tab = arrive()
   click_each(tab, ["Build your own", "Start over", "Up", "Up", "Start over", "Up", "Left"])
   click_each(tab, ["Jack", "50 g"])
+  tab
+}
+
+// Opens the page with these tools already kept. The latest comes last.
+pub fn with_kept(recipes: [Text]) -> BrowserTab {
+  tab = arrive()
+  tab.store(:unsent, "kept-tools", json.encode(Rack(recipes)))
+  tab.reload()
   tab
 }
 
