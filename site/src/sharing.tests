@@ -123,26 +123,6 @@ test "a link opens with nothing to undo" {
   expect tab.is_disabled("Undo")
 }
 
-test "my tool outlasts a ready-made one, a change that's undone and a friend's link" {
-  tab = arrive()
-  expect tab.is_disabled("My tool")
-  click_each(tab, ["Build your own", "200 g", "Jack", "50 g", "Undo"])
-  tab.visit("/?tool=u3d")
-  click_each(tab, ["My tool", "Build your own"])
-  expect shown(tab, ".mass") == "590 g in all"
-  expect shown(tab, ".toolbox [aria-pressed=true]") == "My tool"
-}
-
-test "an undo can't erase the tool that another tab has saved since" {
-  (first, second) = (arrive(), arrive())
-  click_each(first, ["Build your own", "200 g"])
-  expect not first.is_disabled("Undo")
-  click_each(second, ["Build your own", "Start over", "50 g"])
-  wait(200ms)
-  click_each(first, ["Undo", "My tool"])
-  expect shown(first, ".mass") == "50 g in all"
-}
-
 const handle_link = "/?tool=ll2rrrr2lluuu2"
 const throw_link = "{handle_link}&tilt=25&bearing=90&rpm=140"
 

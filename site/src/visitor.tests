@@ -30,14 +30,6 @@ pub fn click_each(tab: BrowserTab, labels: [Str]) {
   for label in labels { tab.click(label) }
 }
 
-// Two rods in a line, two in an L, and then a changed Jack.
-pub fn with_three_tools() -> BrowserTab {
-  tab = arrive()
-  click_each(tab, ["Build your own", "Start over", "Up", "Up", "Start over", "Up", "Left"])
-  click_each(tab, ["Jack", "50 g"])
-  tab
-}
-
 // Opens the page with these tools already kept. The latest comes last.
 pub fn with_kept(recipes: [Text]) -> BrowserTab {
   tab = arrive()
@@ -53,13 +45,6 @@ pub fn listed(tab: BrowserTab) -> Text {
   entries = shown(tab, ".kept .choose")
   tab.press("escape")
   entries
-}
-
-// Deletes an entry, counting from 1, and closes the list again.
-pub fn delete_kept(tab: BrowserTab, number: Int) {
-  tab.click("Kept tools")
-  tab.click(css(".kept li:nth-child({number}) .delete"))
-  tab.click("Close")
 }
 
 // `share` is a ball's radius over its canvas's shorter side.

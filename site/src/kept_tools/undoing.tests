@@ -1,8 +1,9 @@
-// What Undo and Redo do to the kept tools.
+// What Undo and Redo do to the kept tools, deleted ones and other tabs' included.
 import random
 import test_tabs { BrowserTab, css, wait }
-import ./rules/tool { Bolt }
-import ./visitor { arrive, click_each, delete_kept, listed, rods_and_mass, shown, with_three_tools }
+import ../rules/tool { Bolt }
+import ../visitor { arrive, click_each, listed, rods_and_mass, shown }
+import ./helpers { delete_kept, with_own_tool, with_three_tools, with_twins }
 
 with test_tabs
 
@@ -15,6 +16,15 @@ test "holding Ctrl+Z stops where I chose this tool, and leaves the ones that I'v
   tab.click("Wheel")
   tab.reload()
   expect listed(tab) == "2 rods, 35 g | 2 rods, 35 g"
+}
+
+test "each tool is kept once, as it stands, and a first change that's undone leaves nothing" {
+  set_time_limit(120s)
+  tab = with_own_tool()
+  click_each(tab, ["Jack", "50 g", "Undo", "Start over", "Up", "Cut off", "Undo", "Redo"])
+  expect listed(tab) == "0 rods, 5 g | 1 rod, 215 g"
+  click_each(tab, ["Kept tools", "1 rod, 215 g", "Left"])
+  expect listed(tab) == "2 rods, 230 g | 0 rods, 5 g"
 }
 
 test "choices, and the changes before them, can be undone until I make another change" {
@@ -38,6 +48,56 @@ test "after I undo some steps and redo them all, a change replaces the entry tha
   expect listed(tab) == "1 rod, 20 g"
   tab.click("Left")
   expect listed(tab) == "2 rods, 35 g"
+}
+
+test "Undo and Redo keep a deleted tool anew, and undoing its first change takes nothing else away" {
+  set_time_limit(120s)
+  tab = with_twins()
+  tab.click("Left")
+  for (button, entries) in [
+    ("Undo", "1 rod, 20 g | 1 rod, 20 g"),
+    ("Redo", "2 rods, 35 g | 1 rod, 20 g"),
+    ("Undo", "1 rod, 20 g | 1 rod, 20 g"),
+    ("Undo", "1 rod, 20 g"),
+  ] {
+    delete_kept(tab, 1)
+    tab.click(button)
+    expect listed(tab) == entries
+  }
+}
+
+test "choosing a deleted tool's twin doesn't let Undo take the twin away" {
+  set_time_limit(120s)
+  tab = with_twins()
+  delete_kept(tab, 1)
+  click_each(tab, ["My tool", "Undo", "Undo"])
+  expect shown(tab, ".mass") == "5 g in all" and listed(tab) == "1 rod, 20 g"
+}
+
+test "two tabs can work on my tool at once, and neither loses its work or its undo" {
+  set_time_limit(120s)
+  (first, second) = (with_own_tool(), arrive())
+  click_each(second, ["Build your own", "My tool"])
+  first.click("Left")
+  second.click("50 g")
+  wait(200ms)
+  first.click("Up")
+  first.click("Undo")
+  first.reload()
+  click_each(first, ["Build your own", "My tool"])
+  expect shown(first, ".mass") == "230 g in all"
+  click_each(first, ["Kept tools", "1 rod, 260 g"])
+  expect shown(first, ".mass") == "260 g in all"
+}
+
+test "an undo can't erase the tool that another tab has saved since" {
+  (first, second) = (arrive(), arrive())
+  click_each(first, ["Build your own", "200 g"])
+  expect not first.is_disabled("Undo")
+  click_each(second, ["Build your own", "Start over", "50 g"])
+  wait(200ms)
+  click_each(first, ["Undo", "My tool"])
+  expect shown(first, ".mass") == "50 g in all"
 }
 
 test "Undo and Redo leave what another tab has made of my tool, and a change then replaces that" {

@@ -1,7 +1,8 @@
-// The list of kept tools.
+// How the list of kept tools looks, and how a keyboard or a finger gets around it.
 import test_tabs { BrowserTab, css, wait }
-import ./rules/recipe
-import ./visitor { is_inside, listed, rods_and_mass, window_of, with_kept, with_three_tools }
+import ../rules/recipe
+import ../visitor { is_inside, listed, rods_and_mass, window_of, with_kept }
+import ./helpers { with_three_tools }
 
 with test_tabs
 

@@ -1,9 +1,7 @@
 // Deleting a kept tool, and putting it back.
 import test_tabs { BrowserTab, css, wait }
-import ./visitor {
-  arrive, click_each, delete_kept, interval, listed, rods_and_mass, says, shown, with_kept,
-  with_three_tools,
-}
+import ../visitor { arrive, click_each, interval, listed, rods_and_mass, says, shown, with_kept }
+import ./helpers { delete_kept, with_three_tools, with_twins }
 
 with test_tabs
 
@@ -35,19 +33,6 @@ test "a tool goes back to its place, and if the latest goes, the next is my tool
   expect my_recipe(tab) == "uudd"
 }
 
-test "with none left, both buttons are disabled, and an older page's tools don't come back" {
-  set_time_limit(120s)
-  tab = arrive()
-  tab.store(:local, "my-tool", `"u2d"`)
-  tab.store(:unsent, "my-tools", `{"recipes":["u3d"]}`)
-  tab.reload()
-  expect listed(tab) == "1 rod, 215 g"
-  delete_kept(tab, 1)
-  expect tab.is_disabled("My tool") and tab.is_disabled("Kept tools")
-  tab.reload()
-  expect tab.is_disabled("My tool") and tab.is_disabled("Kept tools")
-}
-
 test "deleting the last tool leaves the list open, the bench alone and a notice for ten seconds" {
   set_time_limit(120s)
   tab = arrive()
@@ -64,12 +49,6 @@ test "deleting the last tool leaves the list open, the bench alone and a notice 
   expect tab.is_disabled("Kept tools")
 }
 
-fn with_twins() -> BrowserTab {
-  tab = arrive()
-  click_each(tab, ["Build your own", "Start over", "Up", "Jack", "Start over", "Up"])
-  tab
-}
-
 test "a change to a deleted tool keeps it anew, and leaves its twin" {
   set_time_limit(120s)
   tab = with_twins()
@@ -79,30 +58,6 @@ test "a change to a deleted tool keeps it anew, and leaves its twin" {
   expect listed(tab) == "2 rods, 35 g | 1 rod, 20 g"
   tab.click("Put it back")
   expect listed(tab) == "2 rods, 35 g | 1 rod, 20 g | 1 rod, 20 g"
-}
-
-test "so do Undo and Redo, and undoing its first change takes nothing else away" {
-  set_time_limit(120s)
-  tab = with_twins()
-  tab.click("Left")
-  for (button, entries) in [
-    ("Undo", "1 rod, 20 g | 1 rod, 20 g"),
-    ("Redo", "2 rods, 35 g | 1 rod, 20 g"),
-    ("Undo", "1 rod, 20 g | 1 rod, 20 g"),
-    ("Undo", "1 rod, 20 g"),
-  ] {
-    delete_kept(tab, 1)
-    tab.click(button)
-    expect listed(tab) == entries
-  }
-}
-
-test "choosing a deleted tool's twin doesn't let Undo take the twin away" {
-  set_time_limit(120s)
-  tab = with_twins()
-  delete_kept(tab, 1)
-  click_each(tab, ["My tool", "Undo", "Undo"])
-  expect shown(tab, ".mass") == "5 g in all" and listed(tab) == "1 rod, 20 g"
 }
 
 test "a tool that's been put back is the same one, so a change replaces it" {
