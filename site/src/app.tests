@@ -83,6 +83,16 @@ test "a wheel that's going end over end says so, and why it counts no flips" {
     and shown(tab, ".caption span") == "Its tied axes swap ends, but a tie counts no flips."
 }
 
+// The wheel's resistances are 31,868.9 and 62,494, and the wobble is 30° - atan(tan 30° / 1.961).
+test "a badly thrown wheel wobbles" {
+  tab = arrive()
+  tab.click("Wheel")
+  tab.click("Spin about C")
+  tab.type("Aim off by", "30")
+  wait(1s)
+  expect says(tab) == "Wobbling" and shown(tab, ".wobble") == "14°"
+}
+
 test "a new throw starts the count again, and a stable axis adds nothing to it" {
   tab = arrive()
   wait(4s)

@@ -4,6 +4,15 @@ import ./visitor { arrive, shown }
 
 with test_tabs
 
+// At 70 rpm and 2° off B, the handle has 7.330 · 3.1334 · 1.0004 g·m²/s.
+test "untouched, the momentum and the energy hold through a flip" {
+  tab = arrive()
+  for _ in 0..10 {
+    expect shown(tab, ".momentum, .energy") == "22.98 g·m²/s | 84.2 mJ"
+    wait(400ms)
+  }
+}
+
 // A bare joint's resistance is 1 g·cm², and 70 rpm is 7.330 radians a second.
 test "the lightest tool's gauges don't read zero while it spins" {
   tab = arrive("/?tool=")

@@ -165,25 +165,6 @@ test "a click or a passing pointer doesn't touch the tool" {
   expect flip_count(tab) == "2"
 }
 
-// At 70 rpm and 2° off B, the handle has 7.330 · 3.1334 · 1.0004 g·m²/s.
-test "untouched, the momentum and the energy hold through a flip" {
-  tab = arrive()
-  for _ in 0..10 {
-    expect shown(tab, ".momentum, .energy") == "22.98 g·m²/s | 84.2 mJ"
-    wait(400ms)
-  }
-}
-
-// The wheel's resistances are 31,868.9 and 62,494, and the wobble is 30° - atan(tan 30° / 1.961).
-test "a badly thrown wheel wobbles" {
-  tab = arrive()
-  tab.click("Wheel")
-  tab.click("Spin about C")
-  tab.type("Aim off by", "30")
-  wait(1s)
-  expect says(tab) == "Wobbling" and shown(tab, ".wobble") == "14°"
-}
-
 test "a keyboard can stop the tool, and flick it" {
   tab = arrive()
   tab.click("Jack")

@@ -251,10 +251,3 @@ test "on a phone, a tap picks a spot, and a finger that slides or is canceled do
   tab.finger_up()
   expect fields(tab) == "60, 60" and tab.bounding_box(css(".still")) == ball
 }
-
-test "in the narrowest desktop window, the builder still fits its panel" {
-  tab = arrive()
-  tab.resize(980, 560)
-  tab.click("Build your own")
-  expect not tab.overflows_horizontally(css("html, .panel, .choices button"))
-}

@@ -1,4 +1,4 @@
-import test_tabs { BrowserTab, wait }
+import test_tabs { BrowserTab, css, wait }
 import ./rules/samples { forty_rods }
 import ./visitor {
   arrive, click_at, click_each, flip_count, interval, listed, point_to, rods_and_mass, says, shown,
@@ -108,4 +108,11 @@ test "a keyboard can turn the tool on the bench" {
   expect tab.is_disabled("Left") and not tab.is_disabled("Right")
   for _ in 0..12 { tab.press("l") }
   expect tab.is_disabled("Right") and not tab.is_disabled("Left")
+}
+
+test "in the narrowest desktop window, the builder still fits its panel" {
+  tab = arrive()
+  tab.resize(980, 560)
+  tab.click("Build your own")
+  expect not tab.overflows_horizontally(css("html, .panel, .choices button"))
 }
