@@ -1,4 +1,5 @@
 import widgets/toasts
+import ./filing
 import ./hand
 import ./kept
 import ./keys
@@ -14,7 +15,6 @@ import ./views/panel { Panel }
 import ./views/readouts { Caption, Counter }
 import ./views/spin_map { SpinMap }
 import ./views/stage { Stage }
-import ./workshop
 
 with Copier = BrowserCopier {}
 
@@ -38,8 +38,8 @@ claim never uses Flight.new except [
 claim never uses orbit.start_skip except [keys.obey, Playback]
 
 // Apart from Delete, only this replaces or removes a kept tool, and it names the one changed last.
-claim never uses kept.keep except [workshop.keep_stage]
-claim never uses kept.forget except [workshop.keep_stage]
+claim never uses kept.keep except [filing.update_list]
+claim never uses kept.forget except [filing.update_list]
 
 view Page() {
   <main class="dark" on.keydown={keys.press(event)}>

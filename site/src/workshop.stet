@@ -1,33 +1,28 @@
 // The changes that a viewer makes to the tool, and their history.
 import extra/undo
+import ./filing { Home }
 import ./kept { Kept }
 import ./orbit
 import ./rules/bearings
 import ./rules/grid { Cell, Direction }
-import ./rules/rack { Entry }
-import ./rules/recipe
 import ./rules/tool { Bolt, Tool }
 
-// How a version came to the bench. All but `changed` are ways of choosing a tool.
-type Origin =
-  | fresh         // It's ready-made, linked or bare, so it isn't kept.
-  | other(Entry)  // It's a kept tool, but not the one that was changed last.
-  | resumed       // It's the one that was changed last, chosen from the list.
-  | changed
-
-data Version { tool: Tool, selected: Cell, origin: Origin }
+// `is_change` is whether a change led to this version. If not, it was chosen.
+data Version { tool: Tool, selected: Cell, home: Home, is_change: Bool }
 
 pub var selected = Cell {}
 pub var history = undo.History<Version>.new()
-var origin = Origin.fresh
-
-// What the tool that was changed last has on the rack. The history holds no copy of this, since
-// Undo and Redo may keep the tool anew.
-var last_changed: Entry? = none
+var home = Home.unkept
+var is_change = false
 
 tested claim orbit.shown.tool.has(@selected)
 
-live current = Version { tool: orbit.shown.tool, selected: @selected, origin: @origin }
+live current = Version {
+  tool: orbit.shown.tool,
+  selected: @selected,
+  home: @home,
+  is_change: @is_change,
+}
 
 pub fn select(cell: Cell) { @selected = cell }
 
@@ -58,77 +53,57 @@ pub fn remove_selected() {
   rework(@current.tool.without(@selected), holder)
 }
 
-pub fn load(built: Tool) { choose(built, :fresh) }
+pub fn load(built: Tool) { choose(built, :unkept) }
 
-pub fn load_mine(mine: Kept) {
-  choose(mine.tool, if mine.entry.matches(@last_changed) { :resumed } else { :other(mine.entry) })
-}
+pub fn load_mine(mine: Kept) { choose(mine.tool, filing.home_of(mine.entry)) }
 
 pub fn step_back() {
-  var version = copy @current
-  if not @history.undo(edit version) { return }
-  if @origin == :changed { keep_stage(version) }
-  show(version)
+  var earlier = copy @current
+  if @history.undo(edit earlier) { cross_to(earlier, @is_change) }
 }
 
 pub fn step_forward() {
-  var version = copy @current
-  if not @history.redo(edit version) { return }
-  if version.origin == :changed { keep_stage(version) }
+  var later = copy @current
+  if @history.redo(edit later) { cross_to(later, later.is_change) }
+}
+
+// Crossing a change alters the list of kept tools, and crossing a choice doesn't. It's the later
+// version that knows which the step is, so Undo asks the one it leaves, and Redo the one it
+// reaches.
+fn cross_to(version: Version, crosses_a_change: Bool) {
+  if crosses_a_change { filing.update_list(version.tool, version.home) }
   show(version)
 }
 
-fn choose(built: Tool, origin: Origin) {
-  // A kept tool may look just like the one that's shown, and still be another.
-  is_another = entry_of(origin) is some(chosen) and not chosen.matches(entry_of(@origin))
-  if built == @current.tool and not is_another {
+fn choose(built: Tool, home: Home) {
+  if built == @current.tool and not filing.is_another(home, @home) {
     return show(Version { ..@current, selected: Cell {} })
   }
 
-  change_to(Version { tool: built, selected: Cell {}, origin })
+  add_step(Version { tool: built, selected: Cell {}, home, is_change: false })
 }
 
 fn rework(built: Tool, joint: Cell) {
   if built == @current.tool { return }
-
-  // A first change makes this the tool that was changed last. Undo stops where it was chosen, so
-  // that it can't reach those that were finished before.
-  if @origin != :changed {
-    @history.clear()
-    @last_changed = entry_of(@origin)
-    if @origin != :fresh { @origin = :resumed }
-  }
-
-  version = Version { tool: built, selected: joint, origin: :changed }
-  keep_stage(version)
-  change_to(version)
+  if not @is_change { begin_history() }
+  add_step(Version { tool: built, selected: joint, home: :changed_last, is_change: true })
 }
 
-fn change_to(version: Version) {
+// A chosen tool is about to get its first change. Undo will stop here, so that it can't reach the
+// tools that were finished before.
+fn begin_history() {
+  @history.clear()
+  @home = filing.start_changing(@home)
+}
+
+fn add_step(version: Version) {
   @history.record(@current)
-  show(version)
-}
-
-fn entry_of(origin: Origin) -> Entry? {
-  match origin {
-    :fresh => none
-    :other(entry) => entry
-    :resumed | :changed => @last_changed
-  }
-}
-
-// Keeps another stage of the tool that was changed last. It's fresh if a first change is undone.
-fn keep_stage(stage: Version) {
-  if stage.origin == :fresh {
-    kept.forget(@last_changed)
-    @last_changed = none
-  } else {
-    @last_changed = kept.keep(recipe.spell(stage.tool), @last_changed)
-  }
+  cross_to(version, version.is_change)
 }
 
 fn show(version: Version) {
-  @origin = version.origin
   @selected = version.selected
+  @home = version.home
+  @is_change = version.is_change
   orbit.load(version.tool)
 }
