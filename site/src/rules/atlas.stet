@@ -32,6 +32,9 @@ pub fn Atlas.of(axes: Axes) -> Atlas {
   atlas
 }
 
-fn both_ends(axes: Axes, around: Rank, swing: F64) -> List<Loop> {
-  [Loop.swinging(axes, around, 1.0, swing), Loop.swinging(axes, around, -1.0, swing)]
+fn both_ends(axes: Axes, around: Rank, best_alignment: F64) -> List<Loop> {
+  [
+    Loop.lining_up(axes, around, 1.0, best_alignment),
+    Loop.lining_up(axes, around, -1.0, best_alignment),
+  ]
 }

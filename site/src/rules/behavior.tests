@@ -24,7 +24,7 @@ fn expect_word_to_hold(spin: Vector) {
     expect (word == :flipping) == (motion.flips.count > 0)
   }
 
-  expect widest_wobble(motion).is_near(widest, 0.05)
+  expect extremes.widest_wobble(crank.resistances, motion.ease()).is_near(widest, 0.05)
 }
 
 test "the word for a flick foretells what it does" (x: i8, y: i8, z: i8) {

@@ -3,7 +3,7 @@
 // The angular momentum is kept in the cabin's frame, where nothing changes it. The spin is never
 // stored, but is worked out from the momentum, so rounding can't leak any momentum away.
 import ./axes { Axes }
-import ./behavior { Behavior }
+import ./extremes
 import ./flips { Flips }
 import ./geometry { Turn, Vector, turn_by }
 import ./ranking { Rank }
@@ -14,6 +14,12 @@ pub const step_seconds = 1.0 / F64(steps_a_second)
 // The largest share of the momentum that a flailing antenna holds, which sets how fast it drains.
 const antenna_share = 0.03
 
+// A wobble of fewer degrees than this is hard to see.
+const slight_wobble = 3.0
+
+// A spin counts as flat once it leans by fewer degrees than this.
+const slight_lean = 1.0
+
 // `attitude` turns the tool's frame into the cabin's. `momentum` is in g·cm²/s. `was_settled` is
 // whether it had settled before its last step, so that rounding can't take that back.
 pub type Flight {
@@ -23,7 +29,7 @@ pub type Flight {
   pub readonly flips: Flips = Flips(),
   pub readonly seconds: F64 = 0.0,
   pub readonly has_antenna: Bool = false,
-  pub readonly was_settled: Bool = false,
+  was_settled: Bool = false,
 }
   // A tool with a tie has no unstable axis to reverse.
   claim @axes.resistances.has_unstable_axis() or @flips.count == 0
@@ -35,7 +41,7 @@ pub type Flight {
   }
   // While the antenna stays on, "Settled" is never taken back.
   claim every pub method {
-    if @has_antenna and Behavior.of(old self) == :settled { Behavior.of(self) == :settled }
+    if @has_antenna and old @is_settled() { @is_settled() }
   }
 
 pub fn Flight.new(axes: Axes, attitude: Turn, momentum: Vector) -> Flight {
@@ -59,11 +65,22 @@ pub fn Flight.set_antenna(edit self, is_on: Bool) {
 pub fn Flight.step(edit self) {
   claim @has_shown_counter(old @flips.seen)
 
-  @was_settled = @has_antenna and Behavior.of(self) == :settled
+  @was_settled = @is_settled()
   @tumble()
   if @has_antenna { @drain() }
   @seconds += step_seconds
   @watch_for_flip()
+}
+
+// Whether an antenna has brought it to a flat, steady twirl.
+pub fn Flight.is_settled(self) -> Bool {
+  if not @has_antenna or @momentum == geometry.zero { return false }
+  @was_settled or (extremes.widest_lean(@axes, @own_momentum()) < slight_lean and @is_steady())
+}
+
+// Whether its wobble stays too slight to see.
+pub fn Flight.is_steady(self) -> Bool {
+  extremes.widest_wobble(@axes.resistances, @ease()) < slight_wobble
 }
 
 fn Flight.watch_for_flip(edit self) {
@@ -144,6 +161,9 @@ pub fn Flight.own_spin(self) -> Vector { @axes.spin_for(@own_momentum()) }
 
 // The energy of the spin, in g·cm²/s².
 pub fn Flight.energy(self) -> F64 { @own_spin().dot(@own_momentum()) / 2.0 }
+
+// One over the resistance that would give this momentum this energy.
+pub fn Flight.ease(self) -> F64 { 2.0 * @energy() / @momentum.length_squared() }
 
 // The cosine of the angle between the middle axis and the momentum. It's 0 for a tool at rest.
 pub fn Flight.alignment(self) -> F64 { @own_momentum().normalize_or_zero().dot(@axes.middle) }

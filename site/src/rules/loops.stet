@@ -13,9 +13,9 @@ import ./ranking { Rank }
 const pieces = 180
 
 // A loop goes around A or C, and `end` is 1 for the solid end and -1 for the hollow one. Where the
-// loop comes nearest to B, `swing` and `height` are the parts of the momentum's direction along B
-// and along that end. So `swing` is the best that B ever lines up.
-pub data Loop { axes: Axes, around: Rank, end: F64, swing: F64, height: F64 }
+// loop comes nearest to B, `best_alignment` and `height` are the parts of the momentum's direction
+// along B and along that end.
+pub data Loop { axes: Axes, around: Rank, end: F64, best_alignment: F64, height: F64 }
 
 // The loop that a throw from a spot follows. It's none if a tie leaves the spin where it is.
 pub fn Loop.through(axes: Axes, spot: MapSpot) -> Loop? {
@@ -29,7 +29,7 @@ pub fn Loop.through(axes: Axes, spot: MapSpot) -> Loop? {
   end = if spot.part_along(around) < 0.0 { -1.0 } else { 1.0 }
 
   // At the very end of an axis, rounding can put the height a hair above 1.
-  Loop { axes, around, end, swing: max(1.0 - height * height, 0.0).sqrt(), height }
+  Loop { axes, around, end, best_alignment: max(1.0 - height * height, 0.0).sqrt(), height }
 }
 
 // The whole path of a throw from a spot, which is only the spot itself if the spin stays there.
@@ -41,12 +41,12 @@ pub fn path_from(axes: Axes, spot: MapSpot) -> List<Vector> {
 pub fn Loop.leaning(axes: Axes, around: Rank, end: F64, degrees: F64) -> Loop {
   about = axes.resistances
   angle = (degrees.to_radians().tan() * about.middle / about.about(around)).atan()
-  Loop { axes, around, end, swing: angle.sin(), height: angle.cos() }
+  Loop { axes, around, end, best_alignment: angle.sin(), height: angle.cos() }
 }
 
 // The loop on which B lines up this well at best.
-pub fn Loop.swinging(axes: Axes, around: Rank, end: F64, swing: F64) -> Loop {
-  Loop { axes, around, end, swing, height: (1.0 - swing * swing).sqrt() }
+pub fn Loop.lining_up(axes: Axes, around: Rank, end: F64, best_alignment: F64) -> Loop {
+  Loop { axes, around, end, best_alignment, height: (1.0 - best_alignment * best_alignment).sqrt() }
 }
 
 // The spin's directions all the way around, in the tool's own frame. The last is the first again.
@@ -54,9 +54,9 @@ pub fn Loop.points(self) -> List<Vector> {
   (near, far) = @ease_gaps()
   List.filled_by(pieces + 1, piece => {
     phase = F64(piece) * tau / F64(pieces)
-    aside = @swing * phase.sin() / (near + far).sqrt()
+    aside = @best_alignment * phase.sin() / (near + far).sqrt()
     momentum = @axes.blend(rank => if rank == :middle {
-      @swing * phase.cos()
+      @best_alignment * phase.cos()
     } else if rank == @around {
       @end * @height.hypot(aside * far.sqrt())
     } else {

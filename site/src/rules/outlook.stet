@@ -41,7 +41,7 @@ pub fn Outlook.sentence(self, has_antenna: Bool) -> Text {
 // Which side of the dividing lines a spot is on, and whether it's shaded.
 fn region(axes: Axes, spot: MapSpot) -> (Rank, Bool) {
   path = loop_from(axes, spot)
-  (path.around, path.swing > lined_up)
+  (path.around, path.best_alignment > lined_up)
 }
 
 fn is_beside_a_border(axes: Axes, spot: MapSpot) -> Bool {
@@ -52,7 +52,7 @@ fn is_beside_a_border(axes: Axes, spot: MapSpot) -> Bool {
 fn is_delicate(axes: Axes, spot: MapSpot) -> Bool {
   (to_least, to_most) = loops.pulls(axes, spot)
   (to_least - to_most).abs() < even_pulls * (to_least + to_most)
-    or (loop_from(axes, spot).swing - lined_up).abs() < too_close_to_call
+    or (loop_from(axes, spot).best_alignment - lined_up).abs() < too_close_to_call
 }
 
 fn loop_from(axes: Axes, spot: MapSpot) -> Loop {
