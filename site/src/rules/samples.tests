@@ -1,11 +1,13 @@
 // Tools of every shape, and a plain way to measure them.
 import ./axes { Axes }
+import ./flight { Flight }
 import ./geometry { Vector }
 import ./grid { Direction }
 import ./inertia { Inertia }
 import ./model { Model }
 import ./ranking { Resistances }
 import ./recipe
+import ./throws { Throw }
 import ./tool { Bolt, Tool }
 
 pub data Addition { joint: u8, direction: Direction, bolt: Bolt }
@@ -27,6 +29,12 @@ pub fn spelled(spelling: Str) -> Tool {
 }
 
 pub fn axes_of(built: Tool) -> Axes { Model.of(built).axes }
+
+pub fn thrown(built: Tool, throw: Throw) -> Flight { throws.aimed(axes_of(built), throw) }
+
+pub fn fly(edit flight: Flight, seconds: Int) {
+  for _ in 0..seconds * 480 { flight.step() }
+}
 
 // Three rows, with the largest bolt on every joint.
 pub const forty_rods =
