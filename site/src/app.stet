@@ -15,6 +15,7 @@ import ./views/panel { Panel }
 import ./views/readouts { Caption, Counter }
 import ./views/spin_map { SpinMap }
 import ./views/stage { Stage }
+import ./workshop
 
 with Copier = BrowserCopier {}
 
@@ -36,6 +37,9 @@ claim never uses Flight.new except [
 
 // A skip never starts by itself.
 claim never uses orbit.start_skip except [keys.obey, Playback]
+
+// The tool is replaced only where the address is made to follow it.
+claim never uses orbit.load except [workshop.show]
 
 // Apart from Delete, only this replaces or removes a kept tool, and it names the one changed last.
 claim never uses kept.keep except [filing.update_list]

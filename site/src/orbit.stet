@@ -1,6 +1,7 @@
 // The state of the tool that's floating in the cabin. Only this file can replace the flight, so
 // each function here that changes it has a claim that says how.
 import browser
+import ./address
 import ./rules/behavior { Behavior }
 import ./rules/flight { Flight, steps_a_second }
 import ./rules/geometry { Vector, turn_by, vector }
@@ -11,7 +12,6 @@ import ./rules/ranking { Rank }
 import ./rules/throws { Rpm, Throw }
 import ./rules/tool { Tool }
 import ./rules/whip { Whip }
-import ./sharing
 
 pub table Pace | label: Str | factor: F64 {
   slow         | "¼×"       | 0.25
@@ -28,8 +28,8 @@ pub table Mode | label: Str {
 pub const on_bench = turn_by(vector(0.4, 0.0, 0.0)).times(turn_by(vector(0.0, -0.55, 0.0)))
 
 pub var mode = Mode.spinning
-pub var shown = Model.of(sharing.opening_tool())
-pub var aim = sharing.throw_in_address().map(linked => Throw { rpm: linked.rpm }) else Throw {}
+pub var shown = Model.of(address.opening_tool)
+pub var aim = address.opening_throw.map(linked => Throw { rpm: linked.rpm }) else Throw {}
 pub var motion = first_throw(@shown)
 pub var book = Logbook()
 pub var antenna = Whip {}
@@ -43,7 +43,7 @@ pub var is_skipping = false
 pub live can_skip = not @is_paused and not @is_skipping and Behavior.of(@motion) == :draining
 
 // The spot on the map that this flight was thrown from, if it was.
-var thrown_from: MapSpot? = sharing.throw_in_address()?.spot
+var thrown_from: MapSpot? = address.opening_throw?.spot
 
 // What's flying is the tool that's shown, and the chart numbers the same flips as the counter.
 tested claim @motion.axes == @shown.axes
@@ -60,7 +60,7 @@ tested claim every i in 1..@book.samples.size {
 }
 
 fn first_throw(first: Model) -> Flight {
-  linked = sharing.throw_in_address() else return throws.aimed(first.axes, Throw {})
+  linked = address.opening_throw else return throws.aimed(first.axes, Throw {})
   var thrown = throws.from_spot(first.axes, linked.spot, linked.rpm)
   thrown.set_antenna(linked.has_antenna)
   thrown
@@ -70,7 +70,6 @@ pub fn load(built: Tool) {
   claim identical(@shown.tool, built)
   claim starts_afresh(@motion, @shown) and @thrown_from is none and not @is_skipping
 
-  sharing.update_address(built)
   @shown = Model.of(built)
   match @mode {
     :spinning => spin_about(:middle)

@@ -1,15 +1,15 @@
 // The spot that's picked on the map, and how the map is turned. Neither touches the flight.
 import extra/gestures
+import ./address
 import ./draw/camera { Camera, Frame, Spot }
 import ./draw/map
 import ./orbit
 import ./rules/geometry { turn_by, vector }
 import ./rules/map_spot { MapSpot }
-import ./sharing
 
 const key_degrees = 10.0
 
-pub var picked = sharing.throw_in_address()?.spot else MapSpot {}
+pub var picked = address.opening_throw?.spot else MapSpot {}
 var turn = map.first_turn
 
 pub fn camera_for(frame: Frame) -> Camera { map.camera_for(frame, orbit.shown, @turn) }

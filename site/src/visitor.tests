@@ -9,6 +9,9 @@ pub const interval = 3452ms
 pub const pink = (255, 107, 129)
 pub const chalk = (238, 243, 251)
 
+pub const handle_link = "/?tool=ll2rrrr2lluuu2"
+pub const throw_link = "{handle_link}&tilt=25&bearing=90&rpm=140"
+
 pub fn arrive(address: Str = "/") -> BrowserTab {
   tab = open_tab(address)
   tab.resize(1400, 900)

@@ -1,5 +1,6 @@
 // The changes that a viewer makes to the tool, and their history.
 import extra/undo
+import ./address_keeper
 import ./filing { Home }
 import ./kept { Kept }
 import ./orbit
@@ -105,5 +106,6 @@ fn show(version: Version) {
   @selected = version.selected
   @home = version.home
   @is_change = version.is_change
+  address_keeper.name_tool_but_spare_its_throw(version.tool)
   orbit.load(version.tool)
 }
