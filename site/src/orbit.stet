@@ -24,6 +24,9 @@ pub table Mode | label: Str {
   building     | "Build your own"
 }
 
+// What the caption tells of. With nothing else going on, that's what the flight is doing.
+pub type Status = building | paused | held | skipping | floating(Behavior)
+
 // A tool is built upright, and seen a little from above and to one side.
 pub const on_bench = turn_by(vector(0.4, 0.0, 0.0)).times(turn_by(vector(0.0, -0.55, 0.0)))
 
@@ -38,9 +41,20 @@ pub var is_paused = window.match_media("(prefers-reduced-motion: reduce)").match
 pub var is_held = false
 pub var is_skipping = false
 
-// This is just when the caption says "Losing energy". A tool that's held or on the bench is at
-// rest.
-pub live can_skip = not @is_paused and not @is_skipping and Behavior.of(@motion) == :draining
+pub live status: Status = if @mode == :building {
+  :building
+} else if @is_paused {
+  :paused
+} else if @is_held {
+  :held
+} else if @is_skipping {
+  :skipping
+} else {
+  :floating(Behavior.of(@motion))
+}
+
+// The forecast and "Skip to the twirl" are there just while this is true.
+pub live is_losing_energy = @status == :floating(:draining)
 
 // The spot on the map that this flight was thrown from, if it was.
 var thrown_from: MapSpot? = address.opening_throw?.spot
@@ -48,6 +62,9 @@ var thrown_from: MapSpot? = address.opening_throw?.spot
 // What's flying is the tool that's shown, and the chart numbers the same flips as the counter.
 tested claim @motion.axes == @shown.axes
 tested claim (@book.flips.last()?.number else 0) == @motion.flips.count
+
+// A tool that's held or on the bench is at rest.
+tested claim if @is_held or @mode == :building { @motion.momentum == geometry.zero }
 
 // Only a tool that's flying freely with its antenna is ever skipped ahead.
 tested claim if @is_skipping {
@@ -197,11 +214,12 @@ pub fn step() {
 }
 
 pub fn start_skip() {
+  spec is_free = old (@mode == :spinning and not @is_paused and not @is_held)
   claim identical(@motion, old @motion) and @is_paused == old @is_paused
   claim @pace == old @pace and @aim == old @aim and @thrown_from == old @thrown_from
-  claim @is_skipping == (old @is_skipping or (not @is_paused and Behavior.of(@motion) == :draining))
+  claim @is_skipping == (old @is_skipping or (is_free and Behavior.of(@motion) == :draining))
 
-  if @can_skip { @is_skipping = true }
+  if @is_losing_energy { @is_skipping = true }
 }
 
 // A skip takes the same steps as waiting does, so it misses no flip and no part of the spin's path.

@@ -78,7 +78,7 @@ pub view AntennaSwitch() {
 
 pub view Playback() {
   <div class="playback row">
-    if orbit.can_skip {
+    if orbit.is_losing_energy {
       <button class="skip primary small" on.click={orbit.start_skip()}>"Skip to the twirl"</button>
     }
     <button

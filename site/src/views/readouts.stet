@@ -1,5 +1,5 @@
 // The figures that follow a flight.
-import ../orbit
+import ../orbit { Status }
 import ../rules/behavior { Behavior }
 import ../rules/forecast
 import ../rules/gauges
@@ -20,7 +20,15 @@ pub view Counter() {
   </p>
 }
 
-table caption(doing: Behavior) -> (Str, Str) {
+table caption(status: Status) -> (Str, Str) {
+  :building        => ("On the bench", "Pick a joint, then a + to add a rod. Drag to turn it.")
+  :paused          => ("Paused", "Press play, or flick it.")
+  :held            => ("In your hand", "Let go while you're moving to flick it.")
+  :skipping        => ("Skipping ahead", "Hurrying through the wait. Pause to stop here.")
+  :floating(doing) => floating_caption(doing)
+}
+
+table floating_caption(doing: Behavior) -> (Str, Str) {
   :resting   => ("At rest", "Drag across the tool and let go to flick it.")
   :flipping  => ("Flipping by itself", "Drag to catch it, then flick it your own way.")
   :teetering => ("On the brink of flipping", "B swings just to the edge of each band.")
@@ -32,21 +40,11 @@ table caption(doing: Behavior) -> (Str, Str) {
 }
 
 pub view Caption() {
-  live words = if orbit.mode == :building {
-    ("On the bench", "Pick a joint, then a + to add a rod. Drag to turn it.")
-  } else if orbit.is_paused {
-    ("Paused", "Press play, or flick it.")
-  } else if orbit.is_held {
-    ("In your hand", "Let go while you're moving to flick it.")
-  } else if orbit.is_skipping {
-    ("Skipping ahead", "Hurrying through the wait. Pause to stop here.")
-  } else {
-    caption(Behavior.of(orbit.motion))
-  }
+  live words = caption(orbit.status)
 
   <p class="caption" role="status">
     <strong>{@words.0}</strong><span>{@words.1}</span>
-    if @words == caption(:draining) {
+    if orbit.is_losing_energy {
       <span class="forecast">{forecast.sentence(orbit.motion)}</span>
     }
   </p>
