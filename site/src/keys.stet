@@ -55,7 +55,7 @@ fn obey(shortcut: Shortcut) {
   match shortcut {
     :spin(rank) => orbit.spin_about(rank)
     :turn(way) => drag(rolled(way, turn_degrees.to_radians()), geometry.zero)
-    :flick(way) => drag(geometry.zero, rolled(way, throws.radians_a_second(orbit.aim.rpm)))
+    :flick(way) => drag(geometry.zero, rolled(way, throws.radians_a_second(orbit.settings.aim.rpm)))
     :pause => orbit.toggle_pause()
     :skip => orbit.start_skip()
     :step_back => workshop.step_back()

@@ -24,6 +24,9 @@ pub table Mode | label: Str {
   building     | "Build your own"
 }
 
+// What the viewer has set. `thrown_from` is the spot on the map that this flight came from, if any.
+pub data Settings { pace: Pace, aim: Throw, thrown_from: MapSpot? }
+
 // What the caption tells of. With nothing else going on, that's what the flight is doing.
 pub type Status = building | paused | held | skipping | floating(Behavior)
 
@@ -32,11 +35,16 @@ pub const on_bench = turn_by(vector(0.4, 0.0, 0.0)).times(turn_by(vector(0.0, -0
 
 pub var mode = Mode.spinning
 pub var shown = Model.of(address.opening_tool)
-pub var aim = address.opening_throw.map(linked => Throw { rpm: linked.rpm }) else Throw {}
+
+pub var settings = Settings {
+  pace: :normal,
+  aim: address.opening_throw.map(linked => Throw { rpm: linked.rpm }) else Throw {},
+  thrown_from: address.opening_throw?.spot,
+}
+
 pub var motion = first_throw(@shown)
 pub var book = Logbook()
 pub var antenna = Whip {}
-pub var pace = Pace.normal
 pub var is_paused = window.match_media("(prefers-reduced-motion: reduce)").matches
 pub var is_held = false
 pub var is_skipping = false
@@ -55,9 +63,6 @@ pub live status: Status = if @mode == :building {
 
 // The forecast and "Skip to the twirl" are there just while this is true.
 pub live is_losing_energy = @status == :floating(:draining)
-
-// The spot on the map that this flight was thrown from, if it was.
-var thrown_from: MapSpot? = address.opening_throw?.spot
 
 // What's flying is the tool that's shown, and the chart numbers the same flips as the counter.
 tested claim @motion.axes == @shown.axes
@@ -85,7 +90,7 @@ fn first_throw(first: Model) -> Flight {
 
 pub fn load(built: Tool) {
   claim identical(@shown.tool, built)
-  claim starts_afresh(@motion, @shown) and @thrown_from is none and not @is_skipping
+  claim snapshot().has_new_flight_from(none)
 
   @shown = Model.of(built)
   match @mode {
@@ -98,7 +103,7 @@ pub fn set_mode(new_mode: Mode) {
   claim if new_mode == old @mode {
     identical(@motion, old @motion)
   } else {
-    starts_afresh(@motion, @shown) and @thrown_from is none and not @is_skipping
+    snapshot().has_new_flight_from(none)
   }
 
   if new_mode == @mode { return }
@@ -110,71 +115,68 @@ pub fn set_mode(new_mode: Mode) {
 }
 
 pub fn spin_about(rank: Rank) {
-  claim @aim.rank == rank and identical(@shown, old @shown)
-  claim starts_afresh(@motion, @shown) and @thrown_from is none and not @is_skipping
+  claim @settings.aim.rank == rank and identical(@shown, old @shown)
+  claim snapshot().has_new_flight_from(none)
 
-  throw(Throw { ..@aim, rank })
+  throw(Throw { ..@settings.aim, rank })
 }
 
 pub fn throw(new_aim: Throw) {
-  claim @aim == new_aim and identical(@shown, old @shown)
-  claim starts_afresh(@motion, @shown) and @thrown_from is none and not @is_skipping
+  claim @settings.aim == new_aim and identical(@shown, old @shown)
+  claim snapshot().has_new_flight_from(none)
 
   @mode = :spinning
-  @aim = new_aim
+  @settings.aim = new_aim
   launch(throws.aimed(@shown.axes, new_aim))
 }
 
 pub fn throw_from(spot: MapSpot) {
-  claim @thrown_from == spot and @aim == old @aim and identical(@shown, old @shown)
-  claim starts_afresh(@motion, @shown) and not @is_paused and not @is_skipping
+  claim @settings.aim == old @settings.aim and identical(@shown, old @shown)
+  claim snapshot().has_new_flight_from(spot) and not @is_paused
   claim @motion.has_antenna == old @motion.has_antenna
 
-  launch(throws.from_spot(@shown.axes, spot, @aim.rpm))
-  @thrown_from = spot
+  launch(throws.from_spot(@shown.axes, spot, @settings.aim.rpm))
+  @settings.thrown_from = spot
 }
 
 // Throws again, from this flight's spot if it has one.
 pub fn set_speed(rpm: Rpm) {
-  claim @aim == Throw { ..old @aim, rpm } and @thrown_from == old @thrown_from
-  claim starts_afresh(@motion, @shown) and not @is_skipping
+  claim @settings.aim == Throw { ..old @settings.aim, rpm }
+  claim snapshot().has_new_flight_from(old @settings.thrown_from)
 
-  spot = @thrown_from else return throw(Throw { ..@aim, rpm })
-  @aim.rpm = rpm
+  spot = @settings.thrown_from else return throw(Throw { ..@settings.aim, rpm })
+  @settings.aim.rpm = rpm
   throw_from(spot)
 }
 
 // Stops the tool, and turns it about a line in the cabin.
 pub fn turn_in_hand(turn: Vector) {
-  claim starts_afresh(@motion, @shown) and @motion.momentum == geometry.zero
-  claim @thrown_from is none and not @is_skipping
+  claim snapshot().has_new_flight_from(none) and @motion.momentum == geometry.zero
 
   launch(throws.at_rest(@shown.axes, turn_by(turn).times(@motion.attitude)))
   @is_held = true
 }
 
 pub fn let_go(spin: Vector) {
-  claim identical(@motion, old @motion) or (old @is_held and starts_afresh(@motion, @shown))
+  claim identical(@motion, old @motion) or (old @is_held and snapshot().has_new_flight_from(none))
 
   if @is_held and @mode == :spinning { launch(throws.flicked(@shown.axes, @motion.attitude, spin)) }
   @is_held = false
 }
 
-spec fn starts_afresh(launched: Flight, thrown: Model) -> Bool {
-  identical(launched.axes, thrown.axes) and launched.flips.count == 0
-}
-
 fn launch(new_motion: Flight) {
   claim identical(@motion.axes, new_motion.axes) and identical(@motion.flips, new_motion.flips)
   claim identical(@motion.momentum, new_motion.momentum)
-  claim identical(@shown, old @shown) and @aim == old @aim
-  claim @thrown_from is none and not @is_paused and @motion.has_antenna == old @motion.has_antenna
+  claim identical(@shown, old @shown) and @settings.aim == old @settings.aim
+  claim @settings.thrown_from is none
+    and not @is_paused
+    and @motion.has_antenna == old @motion.has_antenna
   claim not @is_skipping
 
   has_antenna = @motion.has_antenna
   @motion = new_motion
   @motion.set_antenna(has_antenna)
-  @thrown_from = none
+  @settings.thrown_from = none
   @book = Logbook()
   @is_held = false
   @is_paused = false
@@ -193,7 +195,7 @@ pub fn set_antenna(is_on: Bool) {
 pub fn set_pace(new_pace: Pace) {
   claim identical(@motion, old @motion) and @is_skipping == old @is_skipping
 
-  @pace = new_pace
+  @settings.pace = new_pace
 }
 
 pub fn toggle_pause() {
@@ -216,7 +218,7 @@ pub fn step() {
 pub fn start_skip() {
   spec is_free = old (@mode == :spinning and not @is_paused and not @is_held)
   claim identical(@motion, old @motion) and @is_paused == old @is_paused
-  claim @pace == old @pace and @aim == old @aim and @thrown_from == old @thrown_from
+  claim @settings == old @settings
   claim @is_skipping == (old @is_skipping or (is_free and Behavior.of(@motion) == :draining))
 
   if @is_losing_energy { @is_skipping = true }
@@ -227,7 +229,7 @@ pub fn skip_a_second() {
   claim identical(@motion, waited(old @motion, if old @is_skipping { steps_a_second } else { 0 }))
   claim identical(@motion.momentum, old @motion.momentum)
   claim @motion.has_antenna == old @motion.has_antenna and @is_paused == old @is_paused
-  claim @pace == old @pace and @aim == old @aim and @thrown_from == old @thrown_from
+  claim @settings == old @settings
 
   // It never starts a skip, and never leaves one short of the twirl.
   claim if not old @is_skipping { not @is_skipping }
@@ -238,7 +240,7 @@ pub fn skip_a_second() {
     invariant identical(@motion, waited(old @motion, count))
     invariant identical(@motion.momentum, old @motion.momentum)
     invariant @motion.has_antenna == old @motion.has_antenna and @is_paused == old @is_paused
-    invariant @pace == old @pace and @aim == old @aim and @thrown_from == old @thrown_from
+    invariant @settings == old @settings
     invariant @is_skipping
 
     step()
@@ -248,7 +250,27 @@ pub fn skip_a_second() {
   if Behavior.of(@motion) == :settled { @is_skipping = false }
 }
 
-// Only claims call this. It can't be a spec function, since a step isn't proved to return.
+// The rest is only for the claims above. A spec function can't read a var, so this does it for one.
+fn snapshot() -> Snapshot {
+  Snapshot {
+    shown: @shown,
+    motion: @motion,
+    thrown_from: @settings.thrown_from,
+    is_skipping: @is_skipping,
+  }
+}
+
+data Snapshot { shown: Model, motion: Flight, thrown_from: MapSpot?, is_skipping: Bool }
+
+// A new flight is of the tool that's shown, has no flips yet and isn't being skipped.
+spec fn Snapshot.has_new_flight_from(self, spot: MapSpot?) -> Bool {
+  identical(@motion.axes, @shown.axes)
+    and @motion.flips.count == 0
+    and @thrown_from == spot
+    and not @is_skipping
+}
+
+// This can't be a spec function, since a step isn't proved to return.
 fn stepped(before: Flight) -> Flight {
   var after = copy before
   after.step()

@@ -31,7 +31,7 @@ pub action copy_throw_link() {
   has_antenna = orbit.motion.has_antenna
   await copy_with(
     "throw",
-    LinkedThrow { spot: picker.picked, rpm: orbit.aim.rpm, has_antenna }.spell(),
+    LinkedThrow { spot: picker.picked, rpm: orbit.settings.aim.rpm, has_antenna }.spell(),
   )
 }
 

@@ -15,7 +15,7 @@ task pass_time {
     now = await Window.next_frame()
 
     // A hidden tab gets no frames, so a long gap counts as a short one.
-    owed_seconds += min(now - last_frame, 250.0) / 1000.0 * orbit.pace.factor
+    owed_seconds += min(now - last_frame, 250.0) / 1000.0 * orbit.settings.pace.factor
     last_frame = now
     while owed_seconds >= step_seconds {
       orbit.step()

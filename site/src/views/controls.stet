@@ -33,26 +33,26 @@ pub view Toolbox() {
 pub view ThrowSettings() {
   <div class="pair">
     <label>
-      <span>"Speed " <b>"{orbit.aim.rpm} rpm"</b></span>
+      <span>"Speed " <b>"{orbit.settings.aim.rpm} rpm"</b></span>
       <input
         type="range"
         aria-label="Speed"
         min="10"
         max={max_rpm}
         step={rpm_step}
-        value={orbit.aim.rpm}
+        value={orbit.settings.aim.rpm}
         on.input={orbit.set_speed(value)}
       />
     </label>
     <label>
-      <span>"Aim off by " <b>"{orbit.aim.miss}°"</b></span>
+      <span>"Aim off by " <b>"{orbit.settings.aim.miss}°"</b></span>
       <input
         type="range"
         aria-label="Aim off by"
         min="1"
         max="30"
-        value={orbit.aim.miss}
-        on.input={orbit.throw(Throw { ..orbit.aim, miss: value })}
+        value={orbit.settings.aim.miss}
+        on.input={orbit.throw(Throw { ..orbit.settings.aim, miss: value })}
       />
     </label>
   </div>
@@ -90,7 +90,7 @@ pub view Playback() {
     </button>
     <div class="segmented" role="group" aria-label="Pace">
       for pace in Pace.all {
-        <button aria-pressed={orbit.pace == pace} on.click={orbit.set_pace(pace)}>
+        <button aria-pressed={orbit.settings.pace == pace} on.click={orbit.set_pace(pace)}>
           {pace.label}
         </button>
       }

@@ -17,7 +17,7 @@ import ../sharing
 import ./painting { keep_painted }
 
 pub view SpinMap() {
-  live expected = Outlook.of(orbit.shown.axes, picker.picked, orbit.aim.rpm)
+  live expected = Outlook.of(orbit.shown.axes, picker.picked, orbit.settings.aim.rpm)
 
   <section class="map">
     <h2>"The ball, held still" <small>"drag it, or pick a spot"</small></h2>
