@@ -28,7 +28,7 @@ const anywhere: List<Command<Shortcut>> = [
   Command { id: :turn(:down), label: "Turn it down", keys: "k" },
 ]
 
-const in_flight: List<Command<Shortcut>> = [
+const while_spinning: List<Command<Shortcut>> = [
   Command { id: :flick(:left), label: "Flick it left", keys: "shift+j" },
   Command { id: :flick(:right), label: "Flick it right", keys: "shift+l" },
   Command { id: :flick(:up), label: "Flick it up", keys: "shift+i" },
@@ -37,13 +37,15 @@ const in_flight: List<Command<Shortcut>> = [
   Command { id: :skip, label: "Skip to the twirl", keys: "s" },
 ]
 
-const on_bench: List<Command<Shortcut>> = [
+const while_building: List<Command<Shortcut>> = [
   Command { id: :step_back, label: "Undo", keys: "mod+z" },
   Command { id: :step_forward, label: "Redo", keys: "mod+shift+z" },
 ]
 
 var listener = shortcuts.Listener()
-pub live commands = anywhere + (if orbit.mode == :building { on_bench } else { in_flight })
+
+pub live commands =
+  anywhere + (if orbit.mode == :building { while_building } else { while_spinning })
 
 pub fn press(event: KeyEvent) {
   if @listener.press(event, @commands) is some(shortcut) { obey(shortcut) }

@@ -31,7 +31,7 @@ pub data Settings { pace: Pace, aim: Throw, thrown_from: MapSpot? }
 pub type Status = building | paused | held | skipping | floating(Behavior)
 
 // A tool is built upright, and seen a little from above and to one side.
-pub const on_bench = turn_by(vector(0.4, 0.0, 0.0)).times(turn_by(vector(0.0, -0.55, 0.0)))
+pub const bench_attitude = turn_by(vector(0.4, 0.0, 0.0)).times(turn_by(vector(0.0, -0.55, 0.0)))
 
 pub var mode = Mode.spinning
 pub var shown = Model.of(address.opening_tool)
@@ -44,7 +44,7 @@ pub var settings = Settings {
 
 pub var motion = first_throw(@shown)
 pub var book = Logbook()
-pub var antenna = Whip {}
+pub var whip = Whip {}  // This is only the antenna's drawn shape.
 pub var is_paused = window.match_media("(prefers-reduced-motion: reduce)").matches
 pub var is_held = false
 pub var is_skipping = false
@@ -110,7 +110,7 @@ pub fn set_mode(new_mode: Mode) {
   @mode = new_mode
   match new_mode {
     :spinning => spin_about(:middle)
-    :building => launch(throws.at_rest(@shown.axes, on_bench))
+    :building => launch(throws.at_rest(@shown.axes, bench_attitude))
   }
 }
 
@@ -211,7 +211,7 @@ pub fn step() {
   claim identical(@motion, stepped(old @motion)) and @motion.has_antenna == old @motion.has_antenna
 
   @motion.step()
-  @antenna.step(@motion.own_spin())
+  @whip.step(@motion.own_spin())
   @book.note(@motion)
 }
 

@@ -29,13 +29,13 @@ pub fn draw(
   frame: Frame,
   shown: Model,
   motion: Flight,
-  antenna: Whip,
+  whip: Whip,
   path: [Sample],
   button: Rect?,
 ) {
   eye = cabin_camera(frame, shown, motion.attitude)
   var solids = hardware.solids(shown) + marks.wires(shown.axes, eye.radius)
-  if motion.has_antenna { solids.append(hardware.antenna(antenna.curve(shown))) }
+  if motion.has_antenna { solids.append(hardware.antenna(whip.curve(shown))) }
 
   ball.draw_far_half(pen, eye, shown.axes, path)
   hardware.draw(pen, eye, solids)

@@ -40,7 +40,7 @@ fn paint_scene(pen: Pen, frame: Frame) {
   (shown, motion) = (orbit.shown, orbit.motion)
   match orbit.mode {
     :spinning =>
-      scene.draw(pen, frame, shown, motion, orbit.antenna, orbit.book.samples, skip_button())
+      scene.draw(pen, frame, shown, motion, orbit.whip, orbit.book.samples, skip_button())
     :building => bench.draw(pen, frame, shown, motion.attitude, workshop.selected)
   }
 }

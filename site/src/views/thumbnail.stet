@@ -1,6 +1,6 @@
 // A small picture of a tool, as it first stands on the bench. It's a diagram, with thick rods and
 // large bolts, since at this size the cabin's drawing of a long tool would be too faint to read.
-import ../orbit { on_bench }
+import ../orbit { bench_attitude }
 import ../rules/geometry { Vector, vector }
 import ../rules/grid { Cell }
 import ../rules/tool { Tool }
@@ -32,7 +32,7 @@ pub view Thumbnail(built: Tool) {
 }
 
 fn seen(cell: Cell) -> Vector {
-  on_bench.rotate(vector(F64(cell.x), F64(cell.y), F64(cell.z)))
+  bench_attitude.rotate(vector(F64(cell.x), F64(cell.y), F64(cell.z)))
 }
 
 // The center and the side of a square that holds the whole tool.
