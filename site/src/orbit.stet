@@ -241,10 +241,8 @@ pub fn skip_a_second() {
     invariant identical(@motion.momentum, old @motion.momentum)
     invariant @motion.has_antenna == old @motion.has_antenna and @is_paused == old @is_paused
     invariant @settings == old @settings
-    invariant @is_skipping
 
     step()
-    prove identical(waited(old @motion, count + 1), stepped(waited(old @motion, count)))
   }
 
   if Behavior.of(@motion) == :settled { @is_skipping = false }

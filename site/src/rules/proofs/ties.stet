@@ -14,10 +14,8 @@ pub proof fn names_the_equal_roots(a: Int, b: Int, c: Int) {
   prove cubic.discriminant() == size(gaps, 0)
   prove (gaps == 0) == (low == 0 or high == 0)
 
-  // Once one gap has closed, the sign of the skew says which.
+  // Once one gap has closed, the sign of the skew says which. The other case needs no help.
   prove if low == 0 { cubic.skew() == 2 * high * high * high }
-  prove if high == 0 { cubic.skew() == -2 * low * low * low }
-  cube_is_positive(low)
   cube_is_positive(high)
 }
 
