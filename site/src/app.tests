@@ -3,6 +3,21 @@ import ./visitor { arrive, click_each, flip_count, interval, says, shown }
 
 with test_tabs
 
+test "the example in README.md goes as it says" {
+  set_time_limit(120s)
+  tab = arrive()
+  expect tab.value("Speed") == "70" and shown(tab, ".momentum, .energy") == "22.98 g·m²/s | 84.2 mJ"
+  wait(7s)
+  expect shown(tab, ".counter > *") == "2 | flips | 3.45 s apart"
+  tab.click("Floppy antenna")
+  expect says(tab) == "Losing energy"
+  expect shown(tab, ".forecast")
+    == "Heading for a flat twirl at 39 rpm. That takes 46 seconds at most."
+  tab.click("Skip to the twirl")
+  wait(1s)
+  expect says(tab) == "Settled" and shown(tab, ".momentum, .energy") == "22.98 g·m²/s | 47.1 mJ"
+}
+
 test "the page opens on a handle that flips by itself" {
   tab = arrive()
   for flips in 0..4 {
